@@ -1,0 +1,50 @@
+// What a route is, and the ranges that a board allows for its numbers.
+
+// `word` is how a table spells the mode, and `code` is how a blob stores it.
+pub table Trigger | word: Str      | code: u32 {
+  edge_rising     | "edge-rising"  | 0
+  edge_falling    | "edge-falling" | 1
+  level_high      | "level-high"   | 2
+  level_low       | "level-low"    | 3
+}
+
+pub data Route { line: u32, core: u32, priority: u32, trigger: Trigger }
+
+// Both ends are included.
+pub data Range { low: u32, high: u32 } where low <= high
+
+pub data Ranges { lines: Range, cores: Range, priorities: Range }
+
+// The numbers of a route. `plural` is the word that declares the range of each.
+pub table Field | plural: Str {
+  line          | "lines"
+  core          | "cores"
+  priority      | "priorities"
+}
+
+pub fn Route.number(self, field: Field) -> u32 {
+  match field {
+    :line => @line
+    :core => @core
+    :priority => @priority
+  }
+}
+
+pub fn Ranges.range(self, field: Field) -> Range {
+  match field {
+    :line => @lines
+    :core => @cores
+    :priority => @priorities
+  }
+}
+
+pub fn Range.has(self, number: u32) -> Bool { @low <= number <= @high }
+
+pub fn Ranges.allow(self, route: Route) -> Bool {
+  claim result
+    == (@lines.low <= route.line <= @lines.high
+      and @cores.low <= route.core <= @cores.high
+      and @priorities.low <= route.priority <= @priorities.high)
+
+  @lines.has(route.line) and @cores.has(route.core) and @priorities.has(route.priority)
+}

@@ -1,0 +1,39 @@
+// A routing table that's fit to pack. Only `add` can put a row in one.
+import ./routes { Field, Range, Ranges, Route }
+
+// `number` is the row's place in the table's file, counting from 1.
+pub data Row { number: Int, route: Route }
+
+// The rows are in the order that they were added, under their interrupt lines.
+pub type Table { pub readonly ranges: Ranges, pub readonly rows: Map<u32, Row> }
+  // No line has two routes, since each route is under its own line.
+  claim every line, row in @rows { row.route.line == line }
+  claim every _, row in @rows { @ranges.allow(row.route) }
+
+pub type Refusal =
+  | out_of_range(field: Field, number: u32, allowed: Range)
+  | listed_twice(first: Row)
+
+pub fn Table.new(ranges: Ranges) -> Table {
+  claim result.ranges == ranges and result.rows.is_empty()
+
+  Table { ranges, rows: Map() }
+}
+
+pub fn Table.add(edit self, row: Row) fails Refusal {
+  claim succeeds == (@ranges.allow(row.route) and not (old @rows).has(row.route.line))
+  claim if succeeds { @rows.values() == (old @rows).values() + [row] }
+  claim if fails { identical(self, old self) }
+  claim @ranges == old @ranges
+
+  for field in Field.all {
+    number = row.route.number(field)
+    allowed = @ranges.range(field)
+    if not allowed.has(number) { fail Refusal.out_of_range(field, number, allowed) }
+  }
+
+  if @rows.get(row.route.line) is some(first) { fail Refusal.listed_twice(first) }
+  @rows[row.route.line] = row
+}
+
+pub fn Table.routes(self) -> List<Route> { @rows.map((_, row) => row.route) }
