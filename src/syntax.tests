@@ -1,0 +1,48 @@
+import ./samples { route }
+
+test "spaces and comments are ignored" {
+  expect parse_row(each("", " \t", "# 32 0 1 level-high")) == :blank
+  expect parse_row("\t32  0\t1 level-high# UART") == :route(route(32, 0, 1))
+}
+
+test "each trigger has its word" {
+  expect parse_row("1 2 3 edge-rising") == :route(route(1, 2, 3, :edge_rising))
+  expect parse_row("1 2 3 edge-falling") == :route(route(1, 2, 3, :edge_falling))
+  expect parse_row("1 2 3 level-high") == :route(route(1, 2, 3, :level_high))
+  expect parse_row("1 2 3 level-low") == :route(route(1, 2, 3, :level_low))
+  expect parse_row("1 2 3 edge") fails Mistake.bad_trigger("edge")
+}
+
+test "a number is decimal, even after a zero, or else hexadecimal" {
+  expect parse_row("010 0xfF 4294967295 level-high") == :route(route(10, 255, 0xffff_ffff))
+}
+
+test "a number that has a sign or doesn't fit in 32 bits is refused" {
+  word = each("-1", "+1", "1.0", "0x", "0x-1", "ff", "4294967296", "0x10000000000000020")
+  expect parse_row("{word} 0 0 level-low") fails Mistake.bad_number(:line, word)
+  expect parse_row("0 {word} 0 level-low") fails Mistake.bad_number(:core, word)
+  expect parse_row("0 0 {word} level-low") fails Mistake.bad_number(:priority, word)
+}
+
+test "a declaration gives a range from low to high" {
+  expect parse_row("lines 0x20-255") == :declaration(:line, Range { low: 32, high: 255 })
+  expect parse_row("cores 0-0") == :declaration(:core, Range { low: 0, high: 0 })
+  expect parse_row("priorities 1-7") == :declaration(:priority, Range { low: 1, high: 7 })
+
+  word = each("4", "3-2", "-3", "0-", "0-1-2", "0..3", "0-4294967296")
+  expect parse_row("cores {word}") fails Mistake.bad_range(:core, word)
+}
+
+test "a row with the wrong words is refused" {
+  row = each("cores", "cpus 0-3", "cores 0 - 3 x", "32 0", "32 0 1", "32 0 1 level-high UART")
+  expect parse_row(row) fails Mistake.bad_shape
+}
+
+test "a comment can't hide a route behind a carriage return" {
+  expect parse_row("# UART\r32 0 1 level-high") fails Mistake.stray_carriage_return
+}
+
+test "any route reads back as it was written" (written: Route) {
+  text = "{written.line} 0x{written.core.hex(1)} {written.priority} {written.trigger.word}"
+  expect parse_row(text) == :route(written)
+}
