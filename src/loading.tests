@@ -1,0 +1,67 @@
+import ./routes { Route, Trigger }
+import ./samples { board, route }
+
+const declarations = "lines 32-255\ncores 0-2\npriorities 1-7\n"
+
+test "rows are numbered as an editor numbers the file's lines" {
+  ending = each("\n", "\r\n")
+  text = "\u{feff}{declarations}\n# UART\n40 1 5 level-high\n33 0 1 level-low".replace("\n", ending)
+  loaded = load(text)
+  expect loaded.ranges == board
+  expect loaded.rows.values() == [
+    Row { number: 6, route: route(40, 1, 5) },
+    Row { number: 7, route: route(33, 0, 1, :level_low) },
+  ]
+}
+
+test "a table may have no routes" { expect load(declarations).rows.is_empty() }
+
+test "a range applies to the routes above it too" {
+  expect load("40 3 5 level-high\n{declarations}") fails Rejected {
+    problems: [:refused(1, :out_of_range(:core, 3, _))],
+  }
+}
+
+test "each range has to be declared, and only once" {
+  expect load("") fails Rejected {
+    problems: [:undeclared(:line), :undeclared(:core), :undeclared(:priority)],
+  }
+
+  expect load("lines 0-9\npriorities 0-9\n1 0 0 level-low") fails Rejected {
+    problems: [:undeclared(:core)],
+  }
+
+  expect load("{declarations}cores 0-9") fails Rejected { problems: [:declared_twice(4, :core, 2)] }
+}
+
+test "every bad row is reported, in order" {
+  text = "{declarations}32 0 1 level-low\n0x20 1 1 level-low\nnonsense\n33 0 8 level-low"
+  expect load(text) fails Rejected {
+    problems: [
+      :refused(5, :listed_twice(Row { number: 4, .. })),
+      :unreadable(6, :bad_shape),
+      :refused(7, :out_of_range(:priority, 8, _)),
+    ],
+  }
+}
+
+// There are few numbers, so that lines often repeat, and some are out of range.
+type Few = u32 where it <= 9
+
+test "a table is accepted, with all its routes, exactly when it keeps the rules" (
+  written: List<(Few, Few, Few, Trigger)>,
+) {
+  var text = "lines 0-8\ncores 0-7\npriorities 1-9\n", listed = List<Route>()
+  for (line, core, priority, trigger) in written {
+    text.add("{line} {core} {priority} {trigger.word}\n")
+    listed.push(Route { line, core, priority, trigger })
+
+    is_in_range = listed.all(one => one.line <= 8 and one.core <= 7 and one.priority >= 1)
+    is_unique = listed.all(one => listed.count(other => other.line == one.line) == 1)
+    if is_in_range and is_unique {
+      expect load(text).routes() == listed
+    } else {
+      expect load(text) fails Rejected { .. }
+    }
+  }
+}
