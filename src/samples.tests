@@ -18,3 +18,29 @@ pub fn table_of(routes: [Route], ranges: Ranges = board) -> Table {
   for index, each_route in routes { built.add(Row { number: index + 1, route: each_route }) }
   built
 }
+
+// The top of each range has any width from 0 to 32 bits, and each number is reduced to fit.
+pub data AnyTable { tops: [(u32, Shift); 3], routes: List<Route> }
+pub type Shift = Int where 0 <= it <= 32
+
+pub fn AnyTable.build(self) -> Table {
+  ranges = Ranges { lines: @range(0), cores: @range(1), priorities: @range(2) }
+  var built = Table.new(ranges)
+  for index, drawn in @routes {
+    line = reduce(drawn.line, ranges.lines)
+    core = reduce(drawn.core, ranges.cores)
+    priority = reduce(drawn.priority, ranges.priorities)
+    if built.rows.has(line) { continue }
+    built.add(Row { number: index + 1, route: route(line, core, priority, drawn.trigger) })
+  }
+
+  built
+}
+
+// Generated numbers tend to be small, so their bits are flipped to reach the wide ranges.
+fn AnyTable.range(self, index: Int) -> Range {
+  (bits, shift) = @tops[index]
+  Range { low: 0, high: u32(u64(~bits) >> shift) }
+}
+
+fn reduce(number: u32, range: Range) -> u32 { u32(Int(number) % (Int(range.high) + 1)) }
