@@ -1,0 +1,46 @@
+// The firmware's decoder, which is the Rust crate in decoder/. decoder.rs answers the port.
+import glue
+import tasks
+import ./routes { Ranges, Route }
+
+pub foreign type Decoder
+
+pub port Firmware {
+  Decoder.new() -> Decoder
+
+  // Replaces the decoder's routes with those in the blob, and returns how many there are.
+  Decoder.feed(edit self, blob: [u8]) -> Size fails glue.LibraryError
+
+  // The Rust code ignores `ranges`, which is only there for the guard.
+  Decoder.route(self, index: Size, ranges: Ranges) readonly -> Route
+    guarded claim ranges.allow(result)
+}
+
+pub type Undecoded = refused(reason: Text) | impossible_count(Size)
+
+// Returns the routes that the decoder finds in the blob, with none in place of each invalid one.
+pub fn Decoder.decode(edit self, blob: [u8], ranges: Ranges) -> List<Route?> fails Undecoded {
+  claim if succeeds {
+    every answer in result {
+      if answer is some(route) { ranges.allow(route) }
+    }
+  }
+
+  count = @feed(blob) catch e { fail Undecoded.refused(e.message) }
+  if count > blob.size * 8 { fail Undecoded.impossible_count(count) }
+
+  var answers = List<Route?>()
+  for index in 0..count { answers.push(@valid_route(index, ranges)) }
+  answers
+}
+
+// A route that fails the guard is a panic, and so is a panic in the Rust code. Each call is
+// isolated, so that the other routes can still be checked and reported.
+fn Decoder.valid_route(self, index: Size, ranges: Ranges) -> Route? {
+  claim if result is some(route) { ranges.allow(route) }
+
+  tasks.isolated(() => some(@route(index, ranges))) catch stop {
+    if stop.reason is not :panic { panic("the decoder's call was stopped: {stop}") }
+    none
+  }
+}

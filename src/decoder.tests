@@ -1,0 +1,51 @@
+// These tests call the real Rust code.
+import sim
+import ./packing { pack }
+import ./routes { Range }
+import ./samples { AnyTable, board, route, table_of }
+
+test "one decoder recovers any tables, one after another" (first: AnyTable, second: AnyTable) {
+  var decoder = Decoder.new()
+  for source in [first.build(), second.build()] {
+    expect decoder.decode(pack(source), source.ranges) == source.routes().map(one => some(one))
+  }
+}
+
+test "a route outside the ranges is stopped as it comes back, and the next still arrives" {
+  wide = Range { low: 0, high: 1000 }
+  stray = each(route(31, 0, 1), route(256, 0, 1), route(32, 3, 1), route(32, 0, 0), route(32, 0, 8))
+  source = table_of([stray, route(40, 0, 1)], Ranges { lines: wide, cores: wide, priorities: wide })
+
+  sim.allow_panics(1)
+  var decoder = Decoder.new()
+  expect decoder.decode(pack(source), board) == [none, some(route(40, 0, 1))]
+}
+
+test "a count of more routes than the blob has bits isn't believed" {
+  Firmware.feed.answer_next(1 << 40)
+  var decoder = Decoder.new()
+  expect decoder.decode(pack(table_of([])), board) fails Undecoded.impossible_count(_)
+}
+
+fn refusal(blob: [u8]) -> Text? {
+  var decoder = Decoder.new()
+  _ = decoder.decode(blob, board) catch :refused(reason) { return reason }
+  none
+}
+
+fn with_byte(take blob: List<u8>, at: Int, byte: u8) -> List<u8> {
+  blob[at] = byte
+  blob
+}
+
+test "a blob of the wrong shape is refused" {
+  blob = pack(table_of([route(40, 0, 1)]))
+  wrong_size = "its size doesn't match its count of routes"
+  expect refusal(blob[..14]) == "the header is cut short"
+  expect refusal(with_byte(blob, 3, '2')) == "it doesn't begin with IRT1"
+  expect refusal(with_byte(blob, each(4..7), 33)) == "a field is wider than 32 bits"
+  expect refusal(with_byte(blob, 14, 0xff)) == wrong_size
+  expect refusal(blob[..16]) == wrong_size
+  expect refusal(blob + [0]) == wrong_size
+  expect refusal(with_byte(blob, 16, 0x80)) == "the bits after the last route aren't zero"
+}
