@@ -1,0 +1,98 @@
+// Compares what the decoder returned with the table. Order doesn't matter.
+import ./routes { Route }
+import ./routing { Row, Table }
+
+pub type Mismatch =
+  | changed(Row, decoded: Route)   // The row's line came back with other settings.
+  | repeated(Row, decoded: Route)  // The row's line came back again.
+  | missing(Row)
+  | unlisted(decoded: Route)
+  | invalid(position: Int)  // This answer, counting from 1, wasn't a valid route.
+
+pub fn Mismatch.row(self) -> Row? {
+  match self {
+    :changed(row, _) | :repeated(row, _) | :missing(row) => row
+    :unlisted(_) | :invalid(_) => none
+  }
+}
+
+spec fn is_listed(source: Table, answer: Route?) -> Bool {
+  answer is some(route) and source.rows.get(route.line) is some(row) and row.route == route
+}
+
+spec fn times_decoded(answers: [Route?], route: Route) -> Int {
+  answers.count(answer => answer == some(route))
+}
+
+spec fn names(mismatches: [Mismatch], row: Row) -> Bool {
+  mismatches.any(mismatch => mismatch.row() == row)
+}
+
+// The decoder returned each of the table's routes once, and nothing else.
+pub spec fn is_exact(source: Table, answers: [Route?]) -> Bool {
+  (every answer in answers { is_listed(source, answer) })
+    and (every _, row in source.rows { times_decoded(answers, row.route) == 1 })
+}
+
+// An answer of none stands for a route that wasn't valid.
+pub fn compare(source: Table, answers: [Route?]) -> List<Mismatch> {
+  claim result.is_empty() == is_exact(source, answers)
+
+  // A row that didn't come back exactly once is named.
+  claim every _, row in source.rows {
+    if times_decoded(answers, row.route) != 1 { names(result, row) }
+  }
+
+  var mismatches = List<Mismatch>(), seen = Set<u32>()
+  for index, answer in answers {
+    invariant every line, row in source.rows {
+      if seen.has(line) {
+        times_decoded(answers[..index], row.route) == 1 or names(mismatches, row)
+      } else {
+        times_decoded(answers[..index], row.route) == 0
+      }
+    }
+
+    invariant if mismatches.is_empty() {
+      every earlier in answers[..index] { is_listed(source, earlier) }
+    } else {
+      not is_exact(source, answers)
+    }
+
+    decoded = answer else {
+      mismatches.push(:invalid(index + 1))
+      continue
+    }
+
+    row = source.rows.get(decoded.line) else {
+      mismatches.push(:unlisted(decoded))
+      continue
+    }
+
+    if seen.has(decoded.line) {
+      mismatches.push(:repeated(row, decoded))
+    } else if decoded != row.route {
+      mismatches.push(:changed(row, decoded))
+    }
+
+    seen.add(decoded.line)
+  }
+
+  for line, row in source.rows {
+    invariant every key, other in source.rows {
+      if seen.has(key) or not _rest.has(key) {
+        times_decoded(answers, other.route) == 1 or names(mismatches, other)
+      }
+    }
+
+    invariant if mismatches.is_empty() {
+      every answer in answers { is_listed(source, answer) }
+    } else {
+      not is_exact(source, answers)
+    }
+
+    if not seen.has(line) { mismatches.push(:missing(row)) }
+  }
+
+  mismatches
+}
