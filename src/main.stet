@@ -2,36 +2,82 @@
 import cli
 import io
 import system
+import ./comparing { Mismatch, is_exact }
+import ./decoder { Decoder, Undecoded }
 import ./loading
 import ./messages
+import ./packing
+import ./routing { Table }
 
-// Checks an interrupt routing table.
+// Packs an interrupt routing table, and checks that the firmware's decoder recovers every route.
 data Options { table_file: cli.File }
 
 Options is cli.Cli { table_file as "TABLE" }
 
 const exit_rejected: u8 = 1
 const exit_file_error: u8 = 2
+const exit_mismatch: u8 = 3
+
+data Mismatched { mismatches: List<Mismatch> }
+
+fn verify(source: Table, blob: [u8]) fails Undecoded | Mismatched {
+  claim succeeds
+    == any Decoder.decode(_, fed, ranges) returned answers {
+      fed == blob and ranges == source.ranges and is_exact(source, answers)
+    }
+
+  var firmware = Decoder.new()
+  mismatches = comparing.compare(source, firmware.decode(blob, source.ranges))
+  if not mismatches.is_empty() { fail Mismatched { mismatches } }
+}
 
 fn run(options: Options) {
+  // Only a table that was accepted is packed, and success waits for the check against that table.
+  claim before packing.pack(packed) {
+    last loading.load returned loaded and identical(loaded, packed)
+  }
+
+  claim before verify(checked, _) {
+    last loading.load returned loaded and identical(loaded, checked)
+  }
+
+  claim before Console.print(_) { verify returned _ }
+  claim if succeeds { verify returned _ }
+
   // Bytes that aren't UTF-8 are harmless in a comment, and anywhere else the row is refused.
-  routing_table = loading.load(io.read(options.table_file.path()).utf8_lossy())
-  Console.print("ok: {routing_table.rows.size.with_noun("route", "routes")}")
+  source = loading.load(io.read(options.table_file.path()).utf8_lossy())
+  blob = packing.pack(source)
+  verify(source, blob)
+
+  routes = source.rows.size.with_noun("route", "routes")
+  Console.print("ok: {routes} packed into {blob.size} bytes and decoded exactly")
 }
 
 // Prints a line on standard error, with any control characters escaped.
 fn complain(file: cli.File, message: Str) { Log.line(system.unquoted_line("{file}: {message}")) }
 
 fn main() -> u8 {
+  // The only other way to exit with 0 is a request such as --help.
+  claim if result == 0 { run returned _ or cli.report called }
+
   options = cli.read<Options>("irqpack") catch e { return cli.report(e) }
+  file = options.table_file
   run(options) catch failure {
-    match failure {
-      io.Error(e) => return io.report(exit_file_error, "irqpack: {e}")
+    return match failure {
+      io.Error(e) => io.report(exit_file_error, "irqpack: {e}")
       loading.Rejected(rejected) => {
-        file = options.table_file
         for problem in rejected.problems { complain(file, messages.describe_problem(problem)) }
         complain(file, "the table was rejected, and nothing was packed")
-        return exit_rejected
+        exit_rejected
+      }
+      Undecoded(undecoded) => {
+        complain(file, messages.describe_undecoded(undecoded))
+        exit_mismatch
+      }
+      Mismatched(found) => {
+        for mismatch in found.mismatches { complain(file, messages.describe_mismatch(mismatch)) }
+        complain(file, "the decoded routes don't match the table")
+        exit_mismatch
       }
     }
   }

@@ -1,5 +1,9 @@
 // These tests run the real main on a simulated machine.
+import glue
+import sim
 import server/scenarios { CommandResult, run_command }
+import ./decoder { Firmware }
+import ./samples { route }
 
 const board = """
   lines 32-255
@@ -10,6 +14,8 @@ const board = """
   255 2 1 level-low
 
   """
+
+const success = CommandResult { stdout: "ok: 3 routes packed into 21 bytes and decoded exactly\n" }
 
 // Runs a test's commands on a machine that has this table in board.irq.
 fn with_table(text: [u8], scene: fn()) {
@@ -23,7 +29,7 @@ fn complaints(exit_code: u8, lines: [Str]) -> CommandResult {
 
 test "a good table passes, even with a comment in Latin-1" with scenarios {
   with_table(concat([board, "# 5 ", [0xb5], "s"]), () => {
-    expect run_command("board.irq") == CommandResult { stdout: "ok: 3 routes\n" }
+    expect run_command("board.irq") == success
   })
 }
 
@@ -49,6 +55,7 @@ test "each bad route is reported with its row" with scenarios {
         + "or `lines`, `cores` or `priorities` and `LOW-HIGH`",
       "the table was rejected, and nothing was packed",
     ])
+    expect Firmware.feed never called
   })
 }
 
@@ -80,4 +87,49 @@ test "a missing file or argument exits with 2" with scenarios {
       == CommandResult { exit_code: 2, stderr: "irqpack: \"x\": no such file or folder\n" }
     expect run_command("").exit_code == 2
   })
+}
+
+test "each way in which a faulty decoder differs is reported" with scenarios {
+  Firmware.feed.answer_next(4)
+  Firmware.route.answer_next(route(32, 1, 7))
+  Firmware.route.answer_next(route(33, 1, 3, :edge_rising))
+  Firmware.route.answer_next(route(33, 1, 3, :edge_rising))
+  Firmware.route.answer_next(route(127, 2, 1, :level_low))
+  with_table(board, () => {
+    expect run_command("board.irq") == complaints(3, [
+      "row 4: wrote `32 0 7 level-high`, but the decoder returned `32 1 7 level-high`",
+      "row 5: wrote `33 1 3 edge-rising`, but the decoder returned that line again, "
+        + "as `33 1 3 edge-rising`",
+      "the decoder returned `127 2 1 level-low`, but no row has that line",
+      "row 6: wrote `255 2 1 level-low`, but the decoder returned no valid route for that line",
+      "the decoded routes don't match the table",
+    ])
+  })
+}
+
+test "a decoder that refuses the blob, or can't count, is reported" with scenarios {
+  Firmware.feed.answer_next(glue.LibraryError { message: "too old" })
+  Firmware.feed.answer_next(1000)
+  with_table(board, () => {
+    expect run_command("board.irq") == complaints(3, ["the decoder refused the blob: too old"])
+    expect run_command("board.irq")
+      == complaints(3, ["the decoder counted 1000 routes, more than the blob can hold"])
+  })
+}
+
+test "a route that's out of range fails the check, and its row is named" {
+  // The blob has core 3, which fits in the field but which the board doesn't have.
+  source = loading.load(board)
+  blob = packing.pack(loading.load(board.replace("0-2", "0-3").replace("33 1", "33 3")))
+
+  sim.allow_panics(1)
+  verify(source, blob) catch Mismatched(found) {
+    expect found.mismatches.map(messages.describe_mismatch) == [
+      "the decoder's route 2 is outside the declared ranges, or the decoder panicked on it",
+      "row 5: wrote `33 1 3 edge-rising`, but the decoder returned no valid route for that line",
+    ]
+    return
+  }
+
+  panic("the check passed")
 }

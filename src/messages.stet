@@ -1,7 +1,9 @@
 // The words in which the command reports what's wrong.
+import ./comparing { Mismatch }
+import ./decoder { Undecoded }
 import ./loading { Problem }
-import ./routes { Range, Trigger }
-import ./routing { Refusal }
+import ./routes { Range, Route, Trigger }
+import ./routing { Refusal, Row }
 import ./syntax { Mistake }
 
 pub fn describe_problem(problem: Problem) -> Text {
@@ -37,4 +39,30 @@ fn describe_refusal(refusal: Refusal) -> Text {
       "{field.name} {number} is outside the declared range {low}-{high}"
     :listed_twice(first) => "line {first.route.line} is already listed in row {first.number}"
   }
+}
+
+pub fn describe_undecoded(undecoded: Undecoded) -> Text {
+  match undecoded {
+    :refused(reason) => "the decoder refused the blob: {reason}"
+    :impossible_count(count) => "the decoder counted {count} routes, more than the blob can hold"
+  }
+}
+
+pub fn describe_mismatch(mismatch: Mismatch) -> Text {
+  match mismatch {
+    :changed(row, decoded) => "{written(row)}, but the decoder returned {spelled(decoded)}"
+    :repeated(row, decoded) =>
+      "{written(row)}, but the decoder returned that line again, as {spelled(decoded)}"
+    :missing(row) => "{written(row)}, but the decoder returned no valid route for that line"
+    :unlisted(decoded) => "the decoder returned {spelled(decoded)}, but no row has that line"
+    :invalid(position) =>
+      "the decoder's route {position} is outside the declared ranges, or the decoder panicked on it"
+  }
+}
+
+fn written(row: Row) -> Text { "row {row.number}: wrote {spelled(row.route)}" }
+
+// Spells a route as a table does.
+fn spelled(route: Route) -> Text {
+  "`{route.line} {route.core} {route.priority} {route.trigger.word}`"
 }

@@ -21,7 +21,7 @@ expect_text() {
 printf '%s\n' 'lines 32-255' 'cores 0-2' 'priorities 1-7' \
   '32 0 7 level-high' '33 1 3 edge-rising' '255 2 1 level-low' > board.irq
 expect_exit 0 "$PROGRAM" board.irq
-expect_text out 'ok: 3 routes'
+expect_text out 'ok: 3 routes packed into 21 bytes and decoded exactly'
 
 echo '33 0 1 level-low' >> board.irq
 expect_exit 1 "$PROGRAM" board.irq
