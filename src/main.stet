@@ -1,4 +1,4 @@
-// irqpack TABLE
+// irqpack TABLE [--out BLOB]
 import cli
 import io
 import system
@@ -10,14 +10,25 @@ import ./packing
 import ./routing { Table }
 
 // Packs an interrupt routing table, and checks that the firmware's decoder recovers every route.
-data Options { table_file: cli.File }
+data Options {
+  table_file: cli.File,
+  out: cli.File?,  // save the blob in this file, if it passes the check
+}
 
-Options is cli.Cli { table_file as "TABLE" }
+Options is cli.Cli { table_file as "TABLE", out as "-o --out BLOB" }
 
 const exit_rejected: u8 = 1
 const exit_file_error: u8 = 2
 const exit_mismatch: u8 = 3
 
+// The only file that's ever written is a blob that has passed the check.
+claim before io.save(_, saved, _) {
+  any verify(_, checked) returned _ { checked == saved }
+}
+
+claim never uses files except [files.read, io.save]
+
+data OutputIsTable {}
 data Mismatched { mismatches: List<Mismatch> }
 
 fn verify(source: Table, blob: [u8]) fails Undecoded | Mismatched {
@@ -44,10 +55,15 @@ fn run(options: Options) {
   claim before Console.print(_) { verify returned _ }
   claim if succeeds { verify returned _ }
 
+  if options.out is some(out) and io.is_same_file(out.path(), options.table_file.path()) {
+    fail OutputIsTable {}
+  }
+
   // Bytes that aren't UTF-8 are harmless in a comment, and anywhere else the row is refused.
   source = loading.load(io.read(options.table_file.path()).utf8_lossy())
   blob = packing.pack(source)
   verify(source, blob)
+  if options.out is some(out) { io.save(out.path(), blob) }
 
   routes = source.rows.size.with_noun("route", "routes")
   Console.print("ok: {routes} packed into {blob.size} bytes and decoded exactly")
@@ -65,6 +81,7 @@ fn main() -> u8 {
   run(options) catch failure {
     return match failure {
       io.Error(e) => io.report(exit_file_error, "irqpack: {e}")
+      OutputIsTable(_) => io.report(exit_file_error, "irqpack: --out would overwrite the table")
       loading.Rejected(rejected) => {
         for problem in rejected.problems { complain(file, messages.describe_problem(problem)) }
         complain(file, "the table was rejected, and nothing was packed")

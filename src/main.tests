@@ -1,7 +1,9 @@
 // These tests run the real main on a simulated machine.
 import glue
 import sim
-import server/scenarios { CommandResult, run_command }
+import server/scenarios {
+  CommandResult, check_all_or_nothing, read_file, read_file_bytes, run_command, write_file,
+}
 import ./decoder { Firmware }
 import ./samples { route }
 
@@ -132,4 +134,44 @@ test "a route that's out of range fails the check, and its row is named" {
   }
 
   panic("the check passed")
+}
+
+test "--out saves the blob" with scenarios {
+  with_table(board, () => {
+    expect run_command("board.irq --out board.bin") == success
+    expect read_file_bytes("board.bin") == packing.pack(loading.load(board))
+  })
+}
+
+test "a rejected table or a mismatch leaves the old blob alone" with scenarios {
+  Firmware.feed.answer_next(0)  // The decoder finds no routes.
+  with_table(board, () => {
+    write_file("board.bin", "old")
+    write_file("twice.irq", board + "32 0 7 level-high")
+    expect run_command("twice.irq --out board.bin").exit_code == 1
+    expect run_command("board.irq --out board.bin").exit_code == 3
+    expect read_file("board.bin") == "old"
+  })
+}
+
+test "the blob can't replace the table" with scenarios {
+  with_table(board, () => {
+    expect run_command("board.irq -o ./board.irq")
+      == CommandResult { exit_code: 2, stderr: "irqpack: --out would overwrite the table\n" }
+    expect read_file("board.irq") == board
+  })
+}
+
+test "a blob that can't be saved isn't a success" with scenarios {
+  with_table(board, () => {
+    outcome = run_command("board.irq --out nowhere/board.bin")
+    expect outcome.exit_code == 2 and outcome.stdout == ""
+  })
+}
+
+test "whatever fails, the file has the old blob or the new one" with scenarios {
+  with_table(board, () => {
+    write_file("board.bin", "old")
+    check_all_or_nothing("board.irq --out board.bin")
+  })
 }
