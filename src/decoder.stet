@@ -26,6 +26,19 @@ pub fn Decoder.decode(edit self, blob: [u8], ranges: Ranges) -> List<Route?> fai
     }
   }
 
+  // The answers are the decoder's own, for this blob, with none left out.
+  claim if succeeds {
+    last Firmware.feed(_, fed) returned count and fed == blob and count == result.size
+  }
+
+  claim if succeeds {
+    every index, answer in result {
+      if answer is some(route) {
+        any Firmware.route(_, asked, _) returned got { asked == index and got == route }
+      }
+    }
+  }
+
   count = @feed(blob) catch e { fail Undecoded.refused(e.message) }
   if count > blob.size * 8 { fail Undecoded.impossible_count(count) }
 
@@ -38,6 +51,9 @@ pub fn Decoder.decode(edit self, blob: [u8], ranges: Ranges) -> List<Route?> fai
 // isolated, so that the other routes can still be checked and reported.
 fn Decoder.valid_route(self, index: Size, ranges: Ranges) -> Route? {
   claim if result is some(route) { ranges.allow(route) }
+  claim if result is some(route) {
+    any Firmware.route(_, asked, _) returned got { asked == index and got == route }
+  }
 
   tasks.isolated(() => some(@route(index, ranges))) catch stop {
     if stop.reason is not :panic { panic("the decoder's call was stopped: {stop}") }
