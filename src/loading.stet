@@ -24,16 +24,31 @@ type Draft {
 pub fn load(text: Str) -> Table fails Rejected {
   // No row is skipped to get a table.
   claim if succeeds { syntax.parse_row never failed and Table.add never failed }
+  claim if succeeds {
+    every syntax.parse_row(_) returned statement {
+      if statement is :route(route) { result.rows.get(route.line)?.route == route }
+    }
+  }
 
   var draft = Draft {}
-  for index, line in text.lines() { draft.read_row(index + 1, line) }
+  for index, line in text.lines() {
+    invariant every syntax.parse_row(_) returned statement {
+      if statement is :route(route) { draft.rows.any(row => row.route == route) }
+    }
+
+    draft.read_row(index + 1, line)
+  }
 
   for field in Field.all {
     if not draft.declarations.has(field) { draft.problems.push(:undeclared(field)) }
   }
 
   var loaded = Table.new(draft.ranges() else fail rejection(draft.problems))
-  for row in draft.rows {
+  for index, row in draft.rows {
+    invariant if draft.problems.is_empty() {
+      every earlier in draft.rows[..index] { loaded.rows.get(earlier.route.line) == earlier }
+    }
+
     loaded.add(row) catch refusal { draft.problems.push(:refused(row.number, refusal)) }
   }
 

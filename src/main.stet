@@ -52,7 +52,7 @@ fn run(options: Options) {
     last loading.load returned loaded and identical(loaded, checked)
   }
 
-  claim before Console.print(_) { verify returned _ }
+  claim before Log.line(_) { verify returned _ }
   claim if succeeds { verify returned _ }
 
   if options.out is some(out) and io.is_same_file(out.path(), options.table_file.path()) {
@@ -65,8 +65,9 @@ fn run(options: Options) {
   verify(source, blob)
   if options.out is some(out) { io.save(out.path(), blob) }
 
+  // This goes to standard error, so that it can't follow a blob that's saved to /dev/stdout.
   routes = source.rows.size.with_noun("route", "routes")
-  Console.print("ok: {routes} packed into {blob.size} bytes and decoded exactly")
+  Log.line(system.unquoted_line("ok: {routes} packed into {blob.size} bytes and decoded exactly"))
 }
 
 // Prints a line on standard error, with any control characters escaped.

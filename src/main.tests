@@ -17,7 +17,7 @@ const board = """
 
   """
 
-const success = CommandResult { stdout: "ok: 3 routes packed into 21 bytes and decoded exactly\n" }
+const success = CommandResult { stderr: "ok: 3 routes packed into 21 bytes and decoded exactly\n" }
 
 // Runs a test's commands on a machine that has this table in board.irq.
 fn with_table(text: [u8], scene: fn()) {
@@ -79,7 +79,7 @@ test "a damaged table either passes or is rejected" (position: u16, byte: u8?) w
   if byte is some(new_byte) { text[index] = new_byte } else { text.truncate(index) }
   with_table(text, () => {
     outcome = run_command("board.irq")
-    expect outcome.exit_code == if outcome.stdout.starts_with("ok: ") { 0 } else { 1 }
+    expect outcome.exit_code == if outcome.stderr.starts_with("ok: ") { 0 } else { 1 }
   })
 }
 
@@ -165,7 +165,7 @@ test "the blob can't replace the table" with scenarios {
 test "a blob that can't be saved isn't a success" with scenarios {
   with_table(board, () => {
     outcome = run_command("board.irq --out nowhere/board.bin")
-    expect outcome.exit_code == 2 and outcome.stdout == ""
+    expect outcome.exit_code == 2 and outcome.stdout == "" and not outcome.stderr.contains("ok: ")
   })
 }
 

@@ -21,9 +21,10 @@ expect_text() {
 printf '%s\n' 'lines 32-255' 'cores 0-2' 'priorities 1-7' \
   '32 0 7 level-high' '33 1 3 edge-rising' '255 2 1 level-low' > board.irq
 expect_exit 0 "$PROGRAM" board.irq --out board.bin
-expect_text out 'ok: 3 routes packed into 21 bytes and decoded exactly'
+expect_text err 'ok: 3 routes packed into 21 bytes and decoded exactly'
 od -An -v -tx1 board.bin | tr -d ' \n' > hex
 test "$(cat hex)" = 49525431080203030000000000000020dc90c6bf19
+"$PROGRAM" board.irq --out /dev/stdout | cmp - board.bin
 
 echo '33 0 1 level-low' >> board.irq
 expect_exit 1 "$PROGRAM" board.irq
