@@ -32,6 +32,7 @@ pub fn load(text: Str) -> Table fails Rejected {
 
   var draft = Draft {}
   for index, line in text.lines() {
+    invariant if draft.problems.is_empty() { syntax.parse_row never failed }
     invariant every syntax.parse_row(_) returned statement {
       if statement is :route(route) { draft.rows.any(row => row.route == route) }
     }
@@ -40,11 +41,17 @@ pub fn load(text: Str) -> Table fails Rejected {
   }
 
   for field in Field.all {
+    invariant if draft.problems.is_empty() { syntax.parse_row never failed }
+
     if not draft.declarations.has(field) { draft.problems.push(:undeclared(field)) }
   }
 
   var loaded = Table.new(draft.ranges() else fail rejection(draft.problems))
   for index, row in draft.rows {
+    invariant if draft.problems.is_empty() {
+      syntax.parse_row never failed and Table.add never failed
+    }
+
     invariant if draft.problems.is_empty() {
       every earlier in draft.rows[..index] { loaded.rows.get(earlier.route.line) == earlier }
     }
