@@ -13,7 +13,62 @@ pub type Mistake =
   | bad_range(Field, word: Text)
   | bad_trigger(word: Text)
 
+// What a row says according to README.md, or none if it isn't a valid row. This and the spec
+// functions below share no code with the parser, so that one slip can't change both.
+pub spec fn meaning(row: [u8]) -> Statement? {
+  opaque
+
+  if row.has('\r') { return none }
+  words = row.cut('#').0.word_list()
+  if words.size == 0 { return :blank }
+  if words.size == 2 {
+    return :declaration(try field_meant(words[0]), try range_meant(words[1]))
+  }
+
+  if words.size != 4 { return none }
+  :route(Route {
+    line: try number_meant(words[0]),
+    core: try number_meant(words[1]),
+    priority: try number_meant(words[2]),
+    trigger: try trigger_meant(words[3]),
+  })
+}
+
+spec fn field_meant(word: [u8]) -> Field? {
+  if word == "lines" { return :line }
+  if word == "cores" { return :core }
+  if word == "priorities" { return :priority }
+  none
+}
+
+spec fn trigger_meant(word: [u8]) -> Trigger? {
+  if word == "edge-rising" { return :edge_rising }
+  if word == "edge-falling" { return :edge_falling }
+  if word == "level-high" { return :level_high }
+  if word == "level-low" { return :level_low }
+  none
+}
+
+spec fn range_meant(word: [u8]) -> Range? {
+  dash = try word.find('-')
+  low = try number_meant(word[..dash])
+  high = try number_meant(word[dash + 1..])
+  if low > high { none } else { Range { low, high } }
+}
+
+spec fn number_meant(word: [u8]) -> u32? {
+  number = try if word.starts_with("0x") {
+    word[2..].parse_digits(16)
+  } else {
+    word.parse_digits(10)
+  }
+
+  if 0 <= number < 1 << 32 { u32(number) } else { none }
+}
+
 pub fn parse_row(text: Str) -> Statement fails Mistake {
+  claim if succeeds { meaning(text) == result } else { meaning(text) is none }
+
   // Some editors show a lone CR as a line break, so a comment could swallow the route after it.
   if text.has('\r') { fail Mistake.stray_carriage_return }
 
@@ -39,10 +94,14 @@ fn parse_field(field: Field, word: Str) -> u32 {
 }
 
 fn parse_trigger(word: Str) -> Trigger {
+  claim if succeeds { trigger_meant(word) == result } else { trigger_meant(word) is none }
+
   Trigger.all.first_where(trigger => trigger.word == word) else fail Mistake.bad_trigger(word)
 }
 
 fn parse_range(word: Str) -> Range? {
+  claim result == range_meant(word)
+
   (first, last) = word.cut('-')
   low = try parse_number(first)
   high = try parse_number(try last)
@@ -50,6 +109,8 @@ fn parse_range(word: Str) -> Range? {
 }
 
 fn parse_number(word: Str) -> u32? {
+  claim result == number_meant(word)
+
   number = if word.strip_prefix("0x") is some(digits) {
     digits.parse_digits(16)
   } else {
