@@ -1,7 +1,7 @@
 // Turns a table's text into a Table, or into a list of all that's wrong with it.
 import ./routes { Field, Range, Ranges }
 import ./routing { Refusal, Row, Table }
-import ./syntax { Mistake }
+import ./syntax { Mistake, meaning }
 
 pub type Problem =
   | unreadable(row: Int, Mistake)
@@ -21,36 +21,71 @@ type Draft {
   problems: List<Problem> = [],
 }
 
-pub fn load(text: Str) -> Table fails Rejected {
-  // No row is skipped to get a table.
-  claim if succeeds { syntax.parse_row never failed and Table.add never failed }
-  claim if succeeds {
-    every syntax.parse_row(_) returned statement {
-      if statement is :route(route) { result.rows.get(route.line)?.route == route }
-    }
-  }
+// The table has the routes and ranges that are written in these lines of a file, and no others.
+pub spec fn is_table_of(lines: [Str], source: Table) -> Bool {
+  (every index, line in lines { is_in_table(line, index + 1, source) })
+    and (every _, row in source.rows { is_written(lines, row) })
+    and (every field: Field { is_declared(lines, field, source.ranges.range(field)) })
+}
 
+spec fn is_in_table(line: [u8], number: Int, source: Table) -> Bool {
+  match meaning(line) {
+    none => false
+    some(:blank) => true
+    some(:declaration(field, range)) => source.ranges.range(field) == range
+    some(:route(route)) =>
+      source.rows.get(route.line) is some(row) and row.number == number and row.route == route
+  }
+}
+
+spec fn is_written(lines: [Str], row: Row) -> Bool {
+  1 <= row.number <= lines.size and meaning(lines[row.number - 1]) == some(:route(row.route))
+}
+
+spec fn is_declared(lines: [Str], field: Field, range: Range) -> Bool {
+  any line in lines { meaning(line) == some(:declaration(field, range)) }
+}
+
+spec fn is_in_order(rows: [Row]) -> Bool {
+  every later in 0..rows.size {
+    every earlier in 0..later { rows[earlier].number < rows[later].number }
+  }
+}
+
+pub fn load(text: Str) -> Table fails Rejected {
+  claim if succeeds { is_table_of(text.lines(), result) }
+
+  // The routes are in the order that they were written.
+  claim if succeeds { is_in_order(result.rows.values()) }
+
+  lines = text.lines()
   var draft = Draft {}
-  for index, line in text.lines() {
-    invariant if draft.problems.is_empty() { syntax.parse_row never failed }
-    invariant every syntax.parse_row(_) returned statement {
-      if statement is :route(route) { draft.rows.any(row => row.route == route) }
+  for index, line in lines {
+    invariant every row in draft.rows { is_written(lines, row) and row.number <= index }
+    invariant is_in_order(draft.rows)
+    invariant every field, declared in draft.declarations {
+      is_declared(lines, field, declared.range)
+    }
+
+    invariant if draft.problems.is_empty() {
+      every at in 0..index { draft.has_read(lines[at], at + 1) }
     }
 
     draft.read_row(index + 1, line)
   }
 
+  spec read = draft
   for field in Field.all {
-    invariant if draft.problems.is_empty() { syntax.parse_row never failed }
+    invariant if draft.problems.is_empty() { read.problems.is_empty() }
 
     if not draft.declarations.has(field) { draft.problems.push(:undeclared(field)) }
   }
 
   var loaded = Table.new(draft.ranges() else fail rejection(draft.problems))
   for index, row in draft.rows {
-    invariant if draft.problems.is_empty() {
-      syntax.parse_row never failed and Table.add never failed
-    }
+    invariant if draft.problems.is_empty() { read.problems.is_empty() }
+    invariant if draft.problems.is_empty() { loaded.rows.values() == draft.rows[..index] }
+    invariant every _, added in loaded.rows { is_written(lines, added) }
 
     invariant if draft.problems.is_empty() {
       every earlier in draft.rows[..index] { loaded.rows.get(earlier.route.line) == earlier }
@@ -61,6 +96,17 @@ pub fn load(text: Str) -> Table fails Rejected {
 
   if not draft.problems.is_empty() { fail rejection(draft.problems) }
   loaded
+}
+
+spec fn Draft.has_read(self, line: [u8], number: Int) -> Bool {
+  match meaning(line) {
+    none => false
+    some(:blank) => true
+    some(:declaration(field, range)) => @declarations.get(field) is some(declared)
+      and declared.row == number
+      and declared.range == range
+    some(:route(route)) => any row in @rows { row.number == number and row.route == route }
+  }
 }
 
 fn Draft.read_row(edit self, row: Int, text: Str) {

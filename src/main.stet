@@ -4,7 +4,7 @@ import io
 import system
 import ./comparing { Mismatch, is_exact }
 import ./decoder { Decoder, Undecoded }
-import ./loading
+import ./loading { is_table_of }
 import ./messages
 import ./packing
 import ./routing { Table }
@@ -50,6 +50,13 @@ fn run(options: Options) {
 
   claim before verify(checked, _) {
     last loading.load returned loaded and identical(loaded, checked)
+  }
+
+  // That table is the one that's written in the file that was named.
+  claim before verify(checked, _) {
+    any io.read(path, _) returned contents {
+      path == options.table_file.path() and is_table_of(contents.utf8_lossy().lines(), checked)
+    }
   }
 
   claim before Log.line(_) { verify returned _ }
