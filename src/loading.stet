@@ -82,6 +82,7 @@ pub fn load(text: Str) -> Table fails Rejected {
   }
 
   var loaded = Table.new(draft.ranges() else fail rejection(draft.problems))
+  var refused = Map<u32, Row>()  // These rows aren't in the table, but they still list their lines.
   for index, row in draft.rows {
     invariant if draft.problems.is_empty() { read.problems.is_empty() }
     invariant if draft.problems.is_empty() { loaded.rows.values() == draft.rows[..index] }
@@ -91,7 +92,15 @@ pub fn load(text: Str) -> Table fails Rejected {
       every earlier in draft.rows[..index] { loaded.rows.get(earlier.route.line) == earlier }
     }
 
-    loaded.add(row) catch refusal { draft.problems.push(:refused(row.number, refusal)) }
+    loaded.add(row) catch refusal {
+      draft.problems.push(:refused(row.number, refusal))
+      refused[row.route.line] = row
+      continue
+    }
+
+    if refused.get(row.route.line) is some(earlier) {
+      draft.problems.push(:refused(row.number, :listed_twice(earlier)))
+    }
   }
 
   if not draft.problems.is_empty() { fail rejection(draft.problems) }

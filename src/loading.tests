@@ -65,3 +65,69 @@ test "a table is accepted, with all its routes, exactly when it keeps the rules"
     }
   }
 }
+
+test "a line that's listed again is reported, even if its first row is out of range" {
+  expect load("{declarations}32 3 1 level-low\n32 0 1 level-low") fails Rejected {
+    problems: [
+      :refused(4, :out_of_range(:core, 3, _)),
+      :refused(5, :listed_twice(Row { number: 4, .. })),
+    ],
+  }
+}
+
+// A row of any kind. There are few lines, so that they often repeat.
+type Tiny = u32 where it <= 3
+type AnyRow = comment | nonsense | declares(Field, high: Tiny) | routes([Tiny; 3])
+
+fn AnyRow.spelled(self) -> Text {
+  match self {
+    :comment => "# 0 0 0 level-low"
+    :nonsense => "0 0 level-low"
+    :declares(field, high) => "{field.plural} 0-{high}"
+    :routes(numbers) => "{numbers[0]} {numbers[1]} {numbers[2]} level-low"
+  }
+}
+
+// Returns the numbers of the rows that are at fault, with none for each range that isn't declared.
+fn model_faults(rows: [AnyRow]) -> List<Int?> {
+  var highs: [Tiny?; 3] = [none; 3]
+  for row in reverse rows {
+    if row is :declares(field, high) { highs[Int(field)] = high }
+  }
+
+  undeclared = highs.count(high => high is none)
+  var faults = List<Int?>()
+  for index, row in rows {
+    is_at_fault = match row {
+      :comment => false
+      :nonsense => true
+      :declares(field, _) =>
+        rows[..index].any(above => above is :declares(other, _) and other == field)
+      :routes(numbers) => undeclared == 0
+        and ([0, 1, 2].any(at => highs[at] is some(high) and numbers[at] > high)
+          or rows[..index].any(above => above is :routes(other) and other[0] == numbers[0]))
+    }
+
+    if is_at_fault { faults.push(index + 1) }
+  }
+
+  faults.grow_by(undeclared, none)
+  faults
+}
+
+fn reported_faults(text: Str) -> List<Int?> {
+  _ = load(text) catch rejected {
+    return rejected.problems.map(problem => match problem {
+      :unreadable(row, _) | :declared_twice(row, _, _) | :refused(row, _) => some(row)
+      :undeclared(_) => none
+    })
+  }
+
+  []
+}
+
+test "the rows that are reported are those at fault, once each and in order" (drawn: List<AnyRow>) {
+  ending = each(List<AnyRow>(), Field.all.map(field => AnyRow.declares(field, 2)))
+  rows = drawn + ending
+  expect reported_faults(rows.map(row => row.spelled()).join("\n")) == model_faults(rows)
+}
