@@ -1,5 +1,5 @@
 // Turns a table's text into a Table, or into a list of all that's wrong with it.
-import ./routes { Field, Range, Ranges }
+import ./routes { Field, Range, Ranges, Route }
 import ./routing { Refusal, Row, Table }
 import ./syntax { Mistake, meaning }
 
@@ -38,8 +38,20 @@ spec fn is_in_table(line: [u8], number: Int, source: Table) -> Bool {
   }
 }
 
-spec fn is_written(lines: [Str], row: Row) -> Bool {
-  1 <= row.number <= lines.size and meaning(lines[row.number - 1]) == some(:route(row.route))
+spec fn route_in(lines: [Str], row: Int) -> Route? {
+  if 1 <= row <= lines.size and meaning(lines[row - 1]) is some(:route(route)) {
+    route
+  } else {
+    none
+  }
+}
+
+spec fn is_written(lines: [Str], row: Row) -> Bool { route_in(lines, row.number) == row.route }
+
+spec fn declares(lines: [Str], row: Int, field: Field) -> Bool {
+  1 <= row <= lines.size
+    and meaning(lines[row - 1]) is some(:declaration(declared, _))
+    and declared == field
 }
 
 spec fn is_declared(lines: [Str], field: Field, range: Range) -> Bool {
@@ -52,44 +64,58 @@ spec fn is_in_order(rows: [Row]) -> Bool {
   }
 }
 
+// The text really has this problem, in the rows that it names.
+spec fn has_problem(lines: [Str], problem: Problem) -> Bool {
+  match problem {
+    :unreadable(row, _) => 1 <= row <= lines.size and meaning(lines[row - 1]) is none
+    :declared_twice(row, field, first) =>
+      first < row and declares(lines, first, field) and declares(lines, row, field)
+    :undeclared(field) => every row in 1..=lines.size { not declares(lines, row, field) }
+    :refused(row, :listed_twice(first)) => is_written(lines, first)
+      and first.number < row
+      and route_in(lines, row)?.line == first.route.line
+    :refused(row, :out_of_range(field, number, range)) => is_declared(lines, field, range)
+      and route_in(lines, row) is some(route)
+      and route.number(field) == number
+      and not (range.low <= number <= range.high)
+  }
+}
+
+spec fn has_problems(lines: [Str], problems: [Problem]) -> Bool {
+  every problem in problems { has_problem(lines, problem) }
+}
+
 pub fn load(text: Str) -> Table fails Rejected {
   claim if succeeds { is_table_of(text.lines(), result) }
 
   // The routes are in the order that they were written.
   claim if succeeds { is_in_order(result.rows.values()) }
 
-  lines = text.lines()
-  var draft = Draft {}
-  for index, line in lines {
-    invariant every row in draft.rows { is_written(lines, row) and row.number <= index }
-    invariant is_in_order(draft.rows)
-    invariant every field, declared in draft.declarations {
-      is_declared(lines, field, declared.range)
-    }
-
-    invariant if draft.problems.is_empty() {
-      every at in 0..index { draft.has_read(lines[at], at + 1) }
-    }
-
-    draft.read_row(index + 1, line)
+  // A good table is never rejected, and a good row is never blamed.
+  claim if fails Rejected { problems } {
+    not problems.is_empty() and has_problems(text.lines(), problems)
   }
 
+  lines = text.lines()
+  var draft = read_rows(lines)
   spec read = draft
   for field in Field.all {
-    invariant if draft.problems.is_empty() { read.problems.is_empty() }
-
     if not draft.declarations.has(field) { draft.problems.push(:undeclared(field)) }
   }
 
   var loaded = Table.new(draft.ranges() else fail rejection(draft.problems))
   var refused = Map<u32, Row>()  // These rows aren't in the table, but they still list their lines.
   for index, row in draft.rows {
-    invariant if draft.problems.is_empty() { read.problems.is_empty() }
-    invariant if draft.problems.is_empty() { loaded.rows.values() == draft.rows[..index] }
-    invariant every _, added in loaded.rows { is_written(lines, added) }
+    invariant has_problems(lines, draft.problems)
+    invariant every _, added in loaded.rows { draft.rows[..index].has(added) }
+    invariant every line, earlier in refused {
+      earlier.route.line == line and draft.rows[..index].has(earlier)
+    }
 
     invariant if draft.problems.is_empty() {
-      every earlier in draft.rows[..index] { loaded.rows.get(earlier.route.line) == earlier }
+      read.problems.is_empty()
+        and loaded.rows.values() == draft.rows[..index]
+        and every earlier in draft.rows[..index] { loaded.rows.get(earlier.route.line) == earlier }
     }
 
     loaded.add(row) catch refusal {
@@ -107,13 +133,38 @@ pub fn load(text: Str) -> Table fails Rejected {
   loaded
 }
 
+fn read_rows(lines: [Str]) -> Draft {
+  claim result.is_reading_of(lines, lines.size)
+
+  var draft = Draft {}
+  for index, line in lines {
+    invariant draft.is_reading_of(lines, index)
+
+    draft.read_row(index + 1, line)
+  }
+
+  draft
+}
+
+// The draft has what the first `count` lines say, and nothing that isn't in the text.
+spec fn Draft.is_reading_of(self, lines: [Str], count: Int) -> Bool {
+  0 <= count <= lines.size
+    and is_in_order(@rows)
+    and has_problems(lines, @problems)
+    and (every row in @rows { row.number <= count and is_written(lines, row) })
+    and (every field, first in @declarations {
+      1 <= first.row <= count
+        and meaning(lines[first.row - 1]) == some(:declaration(field, first.range))
+    })
+    and (every at in 0..count { @has_read(lines[at], at + 1) })
+}
+
 spec fn Draft.has_read(self, line: [u8], number: Int) -> Bool {
   match meaning(line) {
-    none => false
+    none => not @problems.is_empty()
     some(:blank) => true
-    some(:declaration(field, range)) => @declarations.get(field) is some(declared)
-      and declared.row == number
-      and declared.range == range
+    some(:declaration(field, _)) =>
+      @declarations.get(field) is some(first) and (first.row == number or not @problems.is_empty())
     some(:route(route)) => any row in @rows { row.number == number and row.route == route }
   }
 }

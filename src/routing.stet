@@ -25,6 +25,12 @@ pub fn Table.add(edit self, row: Row) fails Refusal {
   claim if succeeds { @rows.values() == (old @rows).values() + [row] }
   claim if fails { identical(self, old self) }
   claim @ranges == old @ranges
+  claim if fails :listed_twice(first) { @rows.get(row.route.line) == first }
+  claim if fails :out_of_range(field, number, allowed) {
+    number == row.route.number(field)
+      and allowed == @ranges.range(field)
+      and not allowed.has(number)
+  }
 
   for field in Field.all {
     number = row.route.number(field)
