@@ -34,6 +34,49 @@ pub spec fn is_exact(source: Table, answers: [Route?]) -> Bool {
     and (every _, row in source.rows { times_decoded(answers, row.route) == 1 })
 }
 
+// The mismatch really happened, and any row that it names is the table's.
+spec fn has_happened(source: Table, answers: [Route?], mismatch: Mismatch) -> Bool {
+  match mismatch {
+    :changed(row, decoded) =>
+      answers.has(some(decoded)) and source.rows.get(decoded.line) == row and decoded != row.route
+    :repeated(row, decoded) => answers.has(some(decoded))
+      and source.rows.get(decoded.line) == row
+      and answers_for_line(answers, decoded.line) > 1
+    :missing(row) =>
+      source.rows.get(row.route.line) == row and answers_for_line(answers, row.route.line) == 0
+    :unlisted(decoded) => answers.has(some(decoded)) and not source.rows.has(decoded.line)
+    :invalid(position) => 1 <= position <= answers.size and answers[position - 1] is none
+  }
+}
+
+spec fn answers_for_line(answers: [Route?], line: u32) -> Int {
+  answers.count(answer => answer is some(route) and route.line == line)
+}
+
+// The answer at this position is one of the table's routes, or else it's among the mismatches.
+spec fn is_accounted_for(
+  source: Table,
+  position: Int,
+  answer: Route?,
+  mismatches: [Mismatch],
+) -> Bool {
+  route = answer
+    else return any mismatch in mismatches { mismatch is :invalid(at) and at == position }
+  row = source.rows.get(route.line) else return mismatches.has(:unlisted(route))
+  row.route == route
+    or mismatches.has(:changed(row, route))
+    or mismatches.has(:repeated(row, route))
+}
+
+// The mismatches have every row and every answer that's wrong, and nothing that didn't happen.
+pub spec fn is_full_report(source: Table, answers: [Route?], mismatches: [Mismatch]) -> Bool {
+  (every _, row in source.rows {
+    times_decoded(answers, row.route) == 1 or names(mismatches, row)
+  })
+    and (every index, answer in answers { is_accounted_for(source, index + 1, answer, mismatches) })
+    and (every mismatch in mismatches { has_happened(source, answers, mismatch) })
+}
+
 // An answer of none stands for a route that wasn't valid.
 pub fn compare(source: Table, answers: [Route?]) -> List<Mismatch> {
   claim result.is_empty() == is_exact(source, answers)
@@ -43,8 +86,16 @@ pub fn compare(source: Table, answers: [Route?]) -> List<Mismatch> {
     if times_decoded(answers, row.route) != 1 { names(result, row) }
   }
 
+  claim is_full_report(source, answers, result)
+
   var mismatches = List<Mismatch>(), seen = Set<u32>()
   for index, answer in answers {
+    invariant every mismatch in mismatches { has_happened(source, answers, mismatch) }
+    invariant every at in 0..index { is_accounted_for(source, at + 1, answers[at], mismatches) }
+    invariant every line, _ in source.rows {
+      seen.has(line) == (answers_for_line(answers[..index], line) > 0)
+    }
+
     invariant every line, row in source.rows {
       if seen.has(line) {
         times_decoded(answers[..index], row.route) == 1 or names(mismatches, row)
@@ -79,6 +130,8 @@ pub fn compare(source: Table, answers: [Route?]) -> List<Mismatch> {
   }
 
   for line, row in source.rows {
+    invariant every mismatch in mismatches { has_happened(source, answers, mismatch) }
+    invariant every at, answer in answers { is_accounted_for(source, at + 1, answer, mismatches) }
     invariant every key, other in source.rows {
       if seen.has(key) or not _rest.has(key) {
         times_decoded(answers, other.route) == 1 or names(mismatches, other)
