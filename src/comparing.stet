@@ -24,7 +24,7 @@ spec fn times_decoded(answers: [Route?], route: Route) -> Int {
   answers.count(answer => answer == some(route))
 }
 
-spec fn names(mismatches: [Mismatch], row: Row) -> Bool {
+pub spec fn names(mismatches: [Mismatch], row: Row) -> Bool {
   mismatches.any(mismatch => mismatch.row() == row)
 }
 

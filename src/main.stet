@@ -2,9 +2,9 @@
 import cli
 import io
 import system
-import ./comparing { Mismatch, is_exact }
+import ./comparing { Mismatch, is_exact, is_full_report, names }
 import ./decoder { Decoder, Undecoded }
-import ./loading { is_table_of }
+import ./loading { Problem, is_table_of }
 import ./messages
 import ./packing
 import ./routing { Table }
@@ -36,6 +36,14 @@ fn verify(source: Table, blob: [u8]) fails Undecoded | Mismatched {
     == any Decoder.decode(_, fed, ranges) returned answers {
       fed == blob and ranges == source.ranges and is_exact(source, answers)
     }
+
+  claim if fails Mismatched { mismatches } {
+    any Decoder.decode(_, fed, _) returned answers {
+      fed == blob and is_full_report(source, answers, mismatches)
+    }
+  }
+
+  claim if fails Undecoded { Decoder.decode failed _ }
 
   var firmware = Decoder.new()
   mismatches = comparing.compare(source, firmware.decode(blob, source.ranges))
@@ -78,11 +86,54 @@ fn run(options: Options) {
 }
 
 // Prints a line on standard error, with any control characters escaped.
-fn complain(file: cli.File, message: Str) { Log.line(system.unquoted_line("{file}: {message}")) }
+fn complain(file: cli.File, message: Str) {
+  claim Log.line(system.unquoted_line("{file}: {message}")) called
+
+  Log.line(system.unquoted_line("{file}: {message}"))
+}
+
+spec fn is_printed(expected: [u8]) -> Bool {
+  any complain(_, message) returned _ { message == expected }
+}
+
+fn report_problems(file: cli.File, problems: [Problem]) {
+  claim every problem in problems { is_printed(messages.describe_problem(problem)) }
+
+  for problem in problems { complain(file, messages.describe_problem(problem)) }
+  complain(file, "the table was rejected, and nothing was packed")
+}
+
+fn report_mismatches(file: cli.File, mismatches: [Mismatch]) {
+  claim every mismatch in mismatches { is_printed(messages.describe_mismatch(mismatch)) }
+
+  for mismatch in mismatches { complain(file, messages.describe_mismatch(mismatch)) }
+  complain(file, "the decoded routes don't match the table")
+}
 
 fn main() -> u8 {
   // The only other way to exit with 0 is a request such as --help.
   claim if result == 0 { run returned _ or cli.report called }
+
+  // Each mismatch and each problem that's found is printed.
+  claim after verify(_, _) failed Mismatched(found) {
+    every mismatch in found.mismatches { is_printed(messages.describe_mismatch(mismatch)) }
+  }
+
+  claim after loading.load(_) failed rejected {
+    every problem in rejected.problems { is_printed(messages.describe_problem(problem)) }
+  }
+
+  // So a row that didn't come back exactly once is printed, with its own number.
+  claim after verify(source, _) failed Mismatched(found) {
+    every _, row in source.rows {
+      if names(found.mismatches, row) {
+        any complain(_, message) returned _ { messages.names_row(message, row.number) }
+      }
+    }
+  }
+
+  claim if verify failed _ { result == 3 }
+  claim if loading.load failed _ { result == 1 }
 
   options = cli.read<Options>("irqpack") catch e { return cli.report(e) }
   file = options.table_file
@@ -91,8 +142,7 @@ fn main() -> u8 {
       io.Error(e) => io.report(exit_file_error, "irqpack: {e}")
       OutputIsTable(_) => io.report(exit_file_error, "irqpack: --out would overwrite the table")
       loading.Rejected(rejected) => {
-        for problem in rejected.problems { complain(file, messages.describe_problem(problem)) }
-        complain(file, "the table was rejected, and nothing was packed")
+        report_problems(file, rejected.problems)
         exit_rejected
       }
       Undecoded(undecoded) => {
@@ -100,8 +150,7 @@ fn main() -> u8 {
         exit_mismatch
       }
       Mismatched(found) => {
-        for mismatch in found.mismatches { complain(file, messages.describe_mismatch(mismatch)) }
-        complain(file, "the decoded routes don't match the table")
+        report_mismatches(file, found.mismatches)
         exit_mismatch
       }
     }

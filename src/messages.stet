@@ -6,7 +6,13 @@ import ./routes { Range, Route, Trigger }
 import ./routing { Refusal, Row }
 import ./syntax { Mistake }
 
+pub spec fn names_row(message: [u8], number: Int) -> Bool { message.starts_with("row {number}: ") }
+
 pub fn describe_problem(problem: Problem) -> Text {
+  claim if problem is :unreadable(row, _) | :refused(row, _) | :declared_twice(row, _, _) {
+    names_row(result, row)
+  }
+
   match problem {
     :unreadable(row, mistake) => "row {row}: {describe_mistake(mistake)}"
     :refused(row, refusal) => "row {row}: {describe_refusal(refusal)}"
@@ -49,6 +55,10 @@ pub fn describe_undecoded(undecoded: Undecoded) -> Text {
 }
 
 pub fn describe_mismatch(mismatch: Mismatch) -> Text {
+  claim if mismatch is :changed(row, _) | :repeated(row, _) | :missing(row) {
+    names_row(result, row.number)
+  }
+
   match mismatch {
     :changed(row, decoded) => "{written(row)}, but the decoder returned {spelled(decoded)}"
     :repeated(row, decoded) =>
