@@ -39,6 +39,19 @@ pub fn Decoder.decode(edit self, blob: [u8], ranges: Ranges) -> List<Route?> fai
     }
   }
 
+  // Each route is asked for, so none is called invalid unseen, and its guard has these ranges.
+  claim if succeeds {
+    every index, answer in result {
+      any Decoder.valid_route(_, asked, _) returned got { asked == index and got == answer }
+    }
+  }
+
+  claim before Firmware.route(_, _, guarded) { guarded == ranges }
+
+  // It only gives up on a decoder that refuses the blob, or counts more routes than it has bits.
+  claim fails
+    == (Firmware.feed failed _ or any Firmware.feed(_, _) returned count { count > 8 * blob.size })
+
   count = @feed(blob) catch e { fail Undecoded.refused(e.message) }
   if count > blob.size * 8 { fail Undecoded.impossible_count(count) }
 
