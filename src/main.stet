@@ -4,6 +4,7 @@ import io
 import system
 import ./comparing { Mismatch, is_exact, is_full_report, names }
 import ./decoder { Decoder, Undecoded }
+import ./format
 import ./loading { Problem, is_table_of }
 import ./messages
 import ./packing
@@ -66,6 +67,14 @@ fn run(options: Options) {
       path == options.table_file.path() and is_table_of(contents.utf8_lossy().lines(), checked)
     }
   }
+
+  // What's saved follows FORMAT.md for that table, and a run with --out only succeeds by saving it.
+  claim before io.save(path, saved, _) {
+    path == options.out?.path()
+      and any verify(checked, _) returned _ { format.is_blob_of(checked, saved) }
+  }
+
+  claim if succeeds and options.out is not none { io.save returned _ }
 
   claim before Log.line(_) { verify returned _ }
   claim if succeeds { verify returned _ }
