@@ -30,4 +30,8 @@ impl Decoder {
             },
         }
     }
+
+    pub fn close(self) {
+        drop(self.0);
+    }
 }

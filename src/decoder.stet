@@ -14,6 +14,10 @@ pub port Firmware {
   // The Rust code ignores `ranges`, which is only there for the guard.
   Decoder.route(self, index: Size, ranges: Ranges) readonly -> Route
     guarded claim ranges.allow(result)
+
+  // Panics if the decoder has crashed, or crashes now. If it were just dropped, that would only be
+  // noticed after the run had ended.
+  Decoder.close(take self)
 }
 
 pub type Undecoded = refused(reason: Text) | impossible_count(Size)

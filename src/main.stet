@@ -3,7 +3,7 @@ import cli
 import io
 import system
 import ./comparing { Mismatch, is_exact, is_full_report, names }
-import ./decoder { Decoder, Undecoded }
+import ./decoder { Decoder, Firmware, Undecoded }
 import ./format
 import ./loading { Problem, is_table_of }
 import ./messages
@@ -30,7 +30,9 @@ claim before io.save(_, saved, _) {
 claim never uses files except [files.read, io.save]
 
 data OutputIsTable {}
-data Mismatched { mismatches: List<Mismatch> }
+
+// The decoder is left open until the mismatches are printed, so that a crash can't hide them.
+data Mismatched { mismatches: List<Mismatch>, firmware: Decoder }
 
 fn verify(source: Table, blob: [u8]) fails Undecoded | Mismatched {
   claim succeeds
@@ -38,17 +40,19 @@ fn verify(source: Table, blob: [u8]) fails Undecoded | Mismatched {
       fed == blob and ranges == source.ranges and is_exact(source, answers)
     }
 
-  claim if fails Mismatched { mismatches } {
+  claim if fails Mismatched { mismatches, .. } {
     any Decoder.decode(_, fed, _) returned answers {
       fed == blob and is_full_report(source, answers, mismatches)
     }
   }
 
   claim if fails Undecoded { Decoder.decode failed _ }
+  claim if succeeds { Firmware.close returned _ }
 
   var firmware = Decoder.new()
   mismatches = comparing.compare(source, firmware.decode(blob, source.ranges))
-  if not mismatches.is_empty() { fail Mismatched { mismatches } }
+  if not mismatches.is_empty() { fail Mismatched { mismatches, firmware } }
+  firmware.close()
 }
 
 fn run(options: Options) {
@@ -147,7 +151,7 @@ fn main() -> u8 {
   options = cli.read<Options>("irqpack") catch e { return cli.report(e) }
   file = options.table_file
   run(options) catch failure {
-    return match failure {
+    return match take failure {
       io.Error(e) => io.report(exit_file_error, "irqpack: {e}")
       OutputIsTable(_) => io.report(exit_file_error, "irqpack: --out would overwrite the table")
       loading.Rejected(rejected) => {
@@ -160,6 +164,7 @@ fn main() -> u8 {
       }
       Mismatched(found) => {
         report_mismatches(file, found.mismatches)
+        found.firmware.close()
         exit_mismatch
       }
     }

@@ -83,3 +83,10 @@ done
 for place in route-1 route-2; do
   for kind in abort exit; do expect_failure 101 "$kind $place"; done
 done
+
+# No call for a route is left to notice these crashes.
+for kind in panic abort exit; do expect_failure 101 "$kind drop"; done
+for kind in abort exit; do
+  expect_failure 101 "$kind route-3"
+  expect_report "the decoder's route 3 $invalid" "row 8: wrote \`255 2 1 level-low\`, $lost"
+done
