@@ -1,7 +1,7 @@
 // These tests call the real Rust code.
 import sim
 import ./packing { pack }
-import ./routes { Range }
+import ./routes { Field, Range, Trigger }
 import ./samples { AnyTable, board, route, table_of }
 
 test "one decoder recovers any tables, one after another" (first: AnyTable, second: AnyTable) {
@@ -48,4 +48,40 @@ test "a blob of the wrong shape is refused" {
   expect refusal(blob[..16]) == wrong_size
   expect refusal(blob + [0]) == wrong_size
   expect refusal(with_byte(blob, 16, 0x80)) == "the bits after the last route aren't zero"
+}
+
+// The packer is proved to follow FORMAT.md, so this holds the decoder to it. Generated routes
+// seldom set the high bits of a field.
+test "every bit of every field comes back, at every width" {
+  width = each(0..=32)
+  wide_field = each(Field.all)
+  top = u32((1 << width) - 1)
+  wide = Range { low: 0, high: top }
+  narrow = Range { low: 0, high: 63 }
+  ranges = Ranges {
+    lines: if wide_field is :line { wide } else { narrow },
+    cores: if wide_field is :core { wide } else { narrow },
+    priorities: if wide_field is :priority { wide } else { narrow },
+  }
+
+  var numbers = List.filled_by(width, bit => u32(1 << bit))
+  for extreme in [0, top] { numbers.push_unique(extreme) }
+
+  var written = List<Route>()
+  for index, number in numbers {
+    var fields = [u32(index); 3]
+    fields[Int(wide_field)] = number
+    written.push(route(fields[0], fields[1], fields[2], Trigger.all[index % 4]))
+  }
+
+  var decoder = Decoder.new()
+  expect decoder.decode(pack(table_of(written, ranges)), ranges) == written.map(one => some(one))
+}
+
+test "a decoder can be fed again after it has refused a blob" {
+  first = pack(table_of([route(40, 0, 1), route(41, 0, 1)]))
+  var decoder = Decoder.new()
+  expect decoder.decode(first, board).size == 2
+  expect decoder.decode(first[..16], board) fails Undecoded.refused(_)
+  expect decoder.decode(pack(table_of([route(50, 2, 7)])), board) == [some(route(50, 2, 7))]
 }

@@ -136,6 +136,16 @@ test "a route that's out of range fails the check, and its row is named" {
   panic("the check passed")
 }
 
+test "a blob with any one bit flipped fails the check" {
+  source = loading.load(board)
+  var blob = packing.pack(source)
+  bit = each(0..8 * 21)
+  blob[bit / 8] ^= u8(1) << (bit % 8)
+
+  sim.allow_panics(3)  // The guard may stop any of the routes.
+  expect verify(source, blob) fails _
+}
+
 test "--out saves the blob" with scenarios {
   with_table(board, () => {
     expect run_command("board.irq --out board.bin") == success

@@ -90,3 +90,15 @@ for kind in abort exit; do
   expect_failure 101 "$kind route-3"
   expect_report "the decoder's route 3 $invalid" "row 8: wrote \`255 2 1 level-low\`, $lost"
 done
+
+# However long the report is, and however slowly it's read, it names every row.
+awk 'BEGIN {
+  print "lines 0-99999\ncores 0-0\npriorities 0-1"
+  for (line = 0; line < 20000; line++) print line, 0, 0, "level-low"
+}' > long.irq
+fault='change everywhere'
+FAULT=$fault build/faulty long.irq 2>&1 | { sleep 1; cat; } > report
+awk 'NR > 3 {
+  printf "long.irq: row %d: wrote `%s`, but the decoder returned `%d 0 1 level-low`\n", NR, $0, $1
+}' long.irq > expected
+grep '^long.irq: row' report | cmp expected -
