@@ -80,6 +80,11 @@ fn run(options: Options) {
 
   claim if succeeds and options.out is not none { io.save returned _ }
 
+  // The blob doesn't replace the table.
+  claim before io.save(path, _, _) {
+    io.is_same_file(path, options.table_file.path()) returned false
+  }
+
   claim before Log.line(_) { verify returned _ }
   claim if succeeds { verify returned _ }
 

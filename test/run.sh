@@ -26,6 +26,15 @@ od -An -v -tx1 board.bin | tr -d ' \n' > hex
 test "$(cat hex)" = 49525431080203030000000000000020dc90c6bf19
 "$PROGRAM" board.irq --out /dev/stdout | cmp - board.bin
 
+cp board.irq before.irq
+ln -s board.irq soft.bin
+ln board.irq hard.bin
+for link in soft.bin hard.bin; do
+  expect_exit 2 "$PROGRAM" board.irq --out "$link"
+  expect_text err 'irqpack: --out would overwrite the table'
+  cmp board.irq before.irq
+done
+
 echo '33 0 1 level-low' >> board.irq
 expect_exit 1 "$PROGRAM" board.irq
 expect_text err 'board.irq: row 7: line 33 is already listed in row 5'
