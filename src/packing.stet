@@ -23,6 +23,8 @@ fn BitWriter.put(edit self, value: u32, width: Width) {
   @pending_width += width
   while @pending_width >= 8 {
     invariant 0 <= @pending_width < 40 and @pending >> @pending_width == 0
+
+    // Moving a byte out changes no bit of the stream.
     invariant @bits() == (old self).bits() + bits_of(value, width)
 
     proof byte_splits_off(@pending, @pending_width)

@@ -126,10 +126,6 @@ proof fn table_reads_back(
 
   claim format.is_blob_of(source, blob)
 
-  prove blob[..15] == header and blob[7..15] == header[7..15] and blob[..4] == header[..4]
-  prove widths.are_in(blob) and format.has_header_of(source, blob)
-  prove written.size == format.route_start(blob, source.rows.size)
-  prove blob.size == written.size.ceil_div(8)
   routes_read_back(blob, widths, routes)
   field_reads_back(blob, written.size, 0, padding)
 }
