@@ -132,13 +132,13 @@ fn main() -> u8 {
   // The only other way to exit with 0 is a request such as --help.
   claim if result == 0 { run returned _ or cli.report called }
 
-  // Each mismatch and each problem that's found is printed.
-  claim after verify(_, _) failed Mismatched(found) {
-    every mismatch in found.mismatches { is_printed(messages.describe_mismatch(mismatch)) }
-  }
-
+  // Each problem and each mismatch that's found is printed.
   claim after loading.load(_) failed rejected {
     every problem in rejected.problems { is_printed(messages.describe_problem(problem)) }
+  }
+
+  claim after verify(_, _) failed Mismatched(found) {
+    every mismatch in found.mismatches { is_printed(messages.describe_mismatch(mismatch)) }
   }
 
   // So a row that didn't come back exactly once is printed, with its own number.
@@ -150,6 +150,9 @@ fn main() -> u8 {
     }
   }
 
+  // The exit codes are README.md's, and each has no other cause.
+  claim if result == 1 { loading.load failed _ or cli.report called }
+  claim if result == 3 { verify failed _ or cli.report called }
   claim if verify failed _ { result == 3 }
   claim if loading.load failed _ { result == 1 }
 

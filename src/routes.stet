@@ -23,6 +23,8 @@ pub table Field | plural: Str {
 }
 
 pub fn Route.number(self, field: Field) -> u32 {
+  claim result == [@line, @core, @priority][Int(field)]
+
   match field {
     :line => @line
     :core => @core
@@ -31,6 +33,8 @@ pub fn Route.number(self, field: Field) -> u32 {
 }
 
 pub fn Ranges.range(self, field: Field) -> Range {
+  claim result == [@lines, @cores, @priorities][Int(field)]
+
   match field {
     :line => @lines
     :core => @cores
