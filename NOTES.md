@@ -7,6 +7,9 @@
 - **Who declares the ranges?** SPEC.md doesn't say. They differ from board to board, so each table declares its own.
 - **Does the order of the routes matter?** We take it that it doesn't, since each line has one route. The decoder may
   return them in any order.
+- **Should rows be named if the decoder never gets through the blob?** Read strictly, rule 5 asks for that. But if it
+  refuses the blob, counts more routes than could fit or crashes before its last route, there are no routes to compare.
+  The run then fails with that one reason, and doesn't list every row of the table.
 
 ## Rules that must always hold
 1. A table that lists a line twice is rejected before anything is packed.
@@ -14,16 +17,20 @@
 3. A route from the decoder is never accepted unless its line, core and priority are within those ranges.
 4. I'm told of success only when the decoder returned every route that I wrote, once each, and nothing else.
 5. Every row that didn't come back exactly is named in the report.
-6. The only blob that's ever saved is the one that passed the check.
+6. The only blob that's ever saved is the one that passed the check, and none is saved if the decoder crashes.
+7. The table that's checked is the one that I wrote, with its ranges and all its rows, and no other route.
+8. A blob follows FORMAT.md, whatever the decoder would accept.
 
 ## Other rules
 - Declarations may be anywhere in the file, and a table may have no routes.
 - Every bad row is reported in one run. But routes are only checked against the ranges and each other once all three
-  ranges are declared.
+  ranges are declared. A row that's out of range still counts as listing its line.
 - A number with a leading zero is decimal. Words are in lower case.
 - Rows end with LF or CR LF. A lone CR is rejected, since it could hide a route in a comment. A comment may be in any
   ASCII-based encoding.
 - A decoded route that's out of range is reported by its position and not its values, after a stack trace of the guard
   that stopped it. The row that it should have matched is reported too, and the other routes are still checked.
+- A decoder that crashes as it's closed fails the run too, even if every route had come back. Any mismatches are printed
+  first.
 - There's no time limit on the decoder.
-- A table that's rejected or doesn't match leaves an earlier blob at `--out` as it was. `--out` can't be the table itself.
+- A rejected table, a mismatch or a crash leaves an earlier blob at `--out` as it was. `--out` can't be the table itself.

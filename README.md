@@ -28,19 +28,40 @@ in 32 bits. A trigger is `edge-rising`, `edge-falling`, `level-high` or `level-l
 | 0 | Every route came back exactly | |
 | 1 | The table was rejected | `board.irq: row 9: line 33 is already listed in row 7` |
 | 2 | A wrong argument, or a file that can't be read or saved | `irqpack: "x": no such file or folder` |
-| 3 | The decoder disagrees | ``board.irq: row 6: wrote `32 0 7 level-high`, but the decoder returned `32 1 7 level-high` `` |
-| 101 | The decoder crashed | |
+| 3 | The decoder disagrees, refuses the blob or panics on a route | ``board.irq: row 6: wrote `32 0 7 level-high`, but the decoder returned `32 1 7 level-high` `` |
+| 101 | The decoder crashed: it panicked anywhere else, aborted or exited | |
 
 ## How sure it is
-**Proved,** for the routes and ranges as they were parsed:
-- No table is packed that has a line twice, or a line, core or priority outside its ranges. No row that was refused is
-  skipped, and every route that was parsed is in the table.
+**Proved,** for any table and whatever the decoder answers:
+- The table that's checked is the one in the file. Every row is read, its ranges are the declared ones, and it has
+  every route that was written, with its row's number, and no other.
+- No table is packed that has a line twice, or a line, core or priority outside its ranges.
+- A table is only rejected for problems that its text really has, in the rows that are named. Each one that's found is
+  printed, and the exit code is 1.
+- The blob follows FORMAT.md in every bit. That's proved against src/format.stet, which shares no code with the packer
+  or the decoder.
 - A run succeeds only if the decoder, fed this blob, returned each of the table's routes once and nothing else.
-- When the routes are compared, each row that didn't come back exactly once is among the mismatches.
-- The only file that's written is a blob that passed that check.
+- When the routes are compared, each row that didn't come back exactly once is printed, under its own number. So is
+  each answer that isn't one of the table's routes. No mismatch is found that didn't happen.
+- The only file that's written is the table's blob, at `--out`, after it has passed that check and the decoder has
+  closed. With `--out`, a run only succeeds if it was saved.
+
+**Where the proofs stop:**
+- `meaning` in src/syntax.stet restates "The table" above, and src/format.stet restates FORMAT.md. Only a reader can
+  tell that they agree with those pages.
+- "Printed" means that the line is handed to the log, with `row N: ` after the file's name if it's about a row. The
+  rest of its wording isn't proved.
+- Nothing is proved about the Rust code, so a correct blob isn't proved to pass. Nor is a run proved to end, or not to
+  panic, and a crash may come before the report.
+- They rely on Stet's library for reading and saving files, for splitting text and for reading digits.
 
 **Checked on every run:** each route is within the declared ranges as it comes back from the decoder, and the blob
-decodes to the table. Nothing is proved about the packer or the Rust code.
+decodes to the table.
 
-**Only tested:** reading the text into routes, ranges and row numbers; that a good table is accepted; that the blob
-follows FORMAT.md; and the wording and printing of the messages.
+**Only tested:**
+- A rejection lists every bad row, in order, and a range that's declared twice alike is rejected.
+- The decoder in decoder/ reads FORMAT.md, at every width, and refuses a blob of the wrong shape.
+- A panic, an abort or an exit in the Rust code gives the exit code above, and saves no blob. test/faults.sh builds the
+  program with a faulty decoder to try that.
+- A save that's cut short leaves the old blob or the new one, and `--out` can't reach the table through a link.
+- The command line, and the wording of the messages.
