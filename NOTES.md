@@ -8,7 +8,7 @@
 - **Does the order of the routes matter?** We take it that it doesn't, since each line has one route. The decoder may
   return them in any order.
 - **Should rows be named if the decoder never gets through the blob?** Read strictly, rule 5 asks for that. But if it
-  refuses the blob, counts more routes than could fit or crashes before its last route, there are no routes to compare.
+  refuses the blob, counts more routes than could fit or crashes before its last route, nothing is compared.
   The run then fails with that one reason, and doesn't list every row of the table.
 
 ## Rules that must always hold
