@@ -73,6 +73,16 @@ test "each bad declaration is reported" with scenarios {
   })
 }
 
+test "a route after a comment and a Unicode line separator isn't dropped" with scenarios {
+  with_table(board + "34 0 1 level-low  # SPI\u{2028}35 0 1 level-low\n", () => {
+    expect run_command("board.irq --out board.bin") == complaints(1, [
+      "row 7: the comment holds U+2028, which some editors show as a line break",
+      "the table was rejected, and nothing was packed",
+    ])
+    expect read_file_bytes("board.bin") is none
+  })
+}
+
 test "a damaged table either passes or is rejected" (position: u16, byte: u8?) with scenarios {
   var text = copy board.bytes
   index = Int(position) % text.size
