@@ -1,3 +1,4 @@
+import unicode
 import ./routes { Route, Trigger }
 import ./samples { board, route }
 
@@ -12,6 +13,21 @@ test "rows are numbered as an editor numbers the file's lines" {
     Row { number: 6, route: route(40, 1, 5) },
     Row { number: 7, route: route(33, 0, 1, :level_low) },
   ]
+}
+
+// This goes by Unicode's tables, and not by the parser's list.
+fn may_end_a_line(c: Char) -> Bool {
+  c.is_space() and c != '\t' and unicode.category(c) is not :space_separator
+}
+
+test "no character that may end a line hides a route, and a comment may hold any other" {
+  for code in 0..=0xffff {
+    c = Char.of(u32(code)) else continue
+    text = "{declarations}32 0 1 level-low # timer{c}33 0 1 level-low"
+    count = some(load(text).rows.size) catch _ { none }
+    expected: Int? = if c == '\n' { 2 } else if may_end_a_line(c) { none } else { 1 }
+    expect (code, count) == (code, expected)
+  }
 }
 
 test "a table may have no routes" { expect load(declarations).rows.is_empty() }

@@ -19,6 +19,7 @@ pub spec fn meaning(row: [u8]) -> Statement? {
   opaque
 
   if row.has('\r') { return none }
+  if row.cut('#').1 is some(comment) and looks_broken(comment) { return none }
   words = row.cut('#').0.word_list()
   if words.size == 0 { return :blank }
   if words.size == 2 {
@@ -32,6 +33,15 @@ pub spec fn meaning(row: [u8]) -> Statement? {
     priority: try number_meant(words[2]),
     trigger: try trigger_meant(words[3]),
   })
+}
+
+// These are Unicode's mandatory line breaks, apart from LF and CR.
+spec fn looks_broken(comment: [u8]) -> Bool {
+  comment.contains("\u{b}")
+    or comment.contains("\u{c}")
+    or comment.contains("\u{85}")
+    or comment.contains("\u{2028}")
+    or comment.contains("\u{2029}")
 }
 
 spec fn field_meant(word: [u8]) -> Field? {
