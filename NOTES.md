@@ -26,8 +26,9 @@
 - Every bad row is reported in one run. But routes are only checked against the ranges and each other once all three
   ranges are declared. A row that's out of range still counts as listing its line.
 - A number with a leading zero is decimal. Words are in lower case.
-- Rows end with LF or CR LF. A lone CR is rejected, since it could hide a route in a comment. A comment may be in any
-  ASCII-based encoding.
+- Rows end with LF or CR LF. Any other line break could hide a route in a comment. So a lone CR is rejected anywhere,
+  and so is a comment that holds a vertical tab, a form feed, or the UTF-8 for U+0085, U+2028 or U+2029. Otherwise a
+  comment may be in any ASCII-based encoding.
 - A decoded route that's out of range is reported by its position and not its values, after a stack trace of the guard
   that stopped it. The row that it should have matched is reported too, and the other routes are still checked.
 - A decoder that crashes as it's closed fails the run too, even if every route had come back. Any mismatches are printed

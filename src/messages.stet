@@ -27,6 +27,8 @@ const numbers = "from 0 to {u32.max_value()}"
 fn describe_mistake(mistake: Mistake) -> Text {
   match mistake {
     :stray_carriage_return => "a carriage return isn't followed by a line feed"
+    :break_in_comment(found) =>
+      "the comment holds {found.code_point}, which some editors show as a line break"
     :bad_shape =>
       "expected `LINE CORE PRIORITY TRIGGER`, or `lines`, `cores` or `priorities` and `LOW-HIGH`"
     :bad_number(field, word) => "{field.name} `{word}` isn't a number {numbers}"

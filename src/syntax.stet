@@ -6,8 +6,18 @@ import ./routes { Field, Range, Route, Trigger }
 
 pub type Statement = blank | declaration(Field, Range) | route(Route)
 
+// Some editors start a new line at one of these, so a comment could swallow the route after it.
+pub table LineBreak   | text: Str  | code_point: Str {
+  vertical_tab        | "\u{b}"    | "U+000B"
+  form_feed           | "\u{c}"    | "U+000C"
+  next_line           | "\u{85}"   | "U+0085"
+  line_separator      | "\u{2028}" | "U+2028"
+  paragraph_separator | "\u{2029}" | "U+2029"
+}
+
 pub type Mistake =
   | stray_carriage_return
+  | break_in_comment(LineBreak)
   | bad_shape
   | bad_number(Field, word: Text)
   | bad_range(Field, word: Text)
@@ -82,7 +92,11 @@ pub fn parse_row(text: Str) -> Statement fails Mistake {
   // Some editors show a lone CR as a line break, so a comment could swallow the route after it.
   if text.has('\r') { fail Mistake.stray_carriage_return }
 
-  (content, _) = text.cut('#')
+  (content, comment) = text.cut('#')
+  if comment is some(remark) and line_break_in(remark) is some(found) {
+    fail Mistake.break_in_comment(found)
+  }
+
   match content.words().list() {
     [] => :blank
     [plural, word] => {
@@ -97,6 +111,12 @@ pub fn parse_row(text: Str) -> Statement fails Mistake {
     })
     else => fail Mistake.bad_shape
   }
+}
+
+fn line_break_in(comment: Str) -> LineBreak? {
+  claim (result is not none) == looks_broken(comment)
+
+  LineBreak.all.first_where(line_break => comment.contains(line_break.text))
 }
 
 fn parse_field(field: Field, word: Str) -> u32 {

@@ -42,6 +42,15 @@ test "a comment can't hide a route behind a carriage return" {
   expect parse_row("# UART\r32 0 1 level-high") fails Mistake.stray_carriage_return
 }
 
+test "a line break in a comment is named, since it can't be seen" {
+  c = each('\u{b}', '\u{c}', '\u{85}', '\u{2028}', '\u{2029}')
+  expect line_break_in("UART{c}")?.code_point == "U+{Int(c).hex(4).upper_ascii()}"
+}
+
+test "a form feed outside a comment is just a space" {
+  expect parse_row(each("\u{c}", "\u{c}# page 2")) == :blank
+}
+
 test "any route reads back as it was written" (written: Route) {
   text = "{written.line} 0x{written.core.hex(1)} {written.priority} {written.trigger.word}"
   expect parse_row(text) == :route(written)
