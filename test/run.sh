@@ -26,6 +26,25 @@ od -An -v -tx1 board.bin | tr -d ' \n' > hex
 test "$(cat hex)" = 49525431080203030000000000000020dc90c6bf19
 "$PROGRAM" board.irq --out /dev/stdout | cmp - board.bin
 
+# --out may be a pipe, by any name. The reader gives up if the pipe is never opened.
+mkfifo pipe
+timeout 20 cat pipe > piped.bin &
+expect_exit 0 "$PROGRAM" board.irq --out pipe
+wait
+cmp piped.bin board.bin
+ln -s /dev/stdout stdout.bin
+"$PROGRAM" board.irq --out stdout.bin | cmp - board.bin
+bash -c '"$0" board.irq --out >(cat)' "$PROGRAM" | cmp - board.bin
+
+# A file that the shell opened for appending never loses what it had.
+echo bootloader > before.img
+cp before.img firmware.img
+"$PROGRAM" board.irq --out /dev/stdout >> firmware.img
+cat before.img board.bin | cmp - firmware.img
+cp before.img firmware.img
+expect_exit 2 "$PROGRAM" board.irq --out /dev/fd/3 3>> firmware.img
+cmp before.img firmware.img
+
 cp board.irq before.irq
 ln -s board.irq soft.bin
 ln board.irq hard.bin
