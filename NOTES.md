@@ -35,3 +35,5 @@
   first.
 - There's no time limit on the decoder.
 - A rejected table, a mismatch or a crash leaves an earlier blob at `--out` as it was. `--out` can't be the table itself.
+- `--out /dev/fd/3` is refused if that's a file that isn't empty. To append a blob, use `--out /dev/stdout >> FILE`. If
+  standard output is a pipe whose reader has gone, the run ends quietly with 141.

@@ -8,7 +8,7 @@ Build it with `stet build`, which needs cargo. Keep the folder tmp/main.foreign 
     $ tmp/main examples/board.irq --out tmp/board.bin
     ok: 3 routes packed into 21 bytes and decoded exactly
 
-Without `--out`, it only checks. All messages go to standard error.
+Without `--out`, it only checks. `--out` may be a pipe or /dev/stdout. All messages go to standard error.
 
 ## The table
     lines      32-255
@@ -53,6 +53,7 @@ in 32 bits. A trigger is `edge-rising`, `edge-falling`, `level-high` or `level-l
   rest of its wording isn't proved.
 - Nothing is proved about the Rust code, so a correct blob isn't proved to pass. Nor is a run proved to end, or not to
   panic, and a crash may come before the report.
+- The blob is followed as far as `save_blob`. That its one line hands the same bytes to the library is only tested.
 - They rely on Stet's library for reading and saving files, for splitting text and for reading digits.
 
 **Checked on every run:** each route is within the declared ranges as it comes back from the decoder, and the blob

@@ -23,11 +23,11 @@ const exit_file_error: u8 = 2
 const exit_mismatch: u8 = 3
 
 // The only file that's ever written is a blob that has passed the check.
-claim before io.save(_, saved, _) {
+claim before save_blob(_, saved) {
   any verify(_, checked) returned _ { checked == saved }
 }
 
-claim never uses files except [files.read, io.save]
+claim never uses files except [files.read, save_blob]
 
 data OutputIsTable {}
 
@@ -55,6 +55,15 @@ fn verify(source: Table, blob: [u8]) fails Undecoded | Mismatched {
   firmware.close()
 }
 
+// A file is replaced all or nothing, and a pipe is written to.
+fn save_blob(path: Path, blob: [u8]) {
+  claim before io.save_or_print(out, _) { out == path }
+  claim if succeeds { io.save_or_print returned _ }
+  claim never uses files except [io.save_or_print]
+
+  io.save_or_print(path, add => add(blob))
+}
+
 fn run(options: Options) {
   // Only a table that was accepted is packed, and success waits for the check against that table.
   claim before packing.pack(packed) {
@@ -73,15 +82,15 @@ fn run(options: Options) {
   }
 
   // What's saved follows FORMAT.md for that table, and a run with --out only succeeds by saving it.
-  claim before io.save(path, saved, _) {
+  claim before save_blob(path, saved) {
     path == options.out?.path()
       and any verify(checked, _) returned _ { format.is_blob_of(checked, saved) }
   }
 
-  claim if succeeds and options.out is not none { io.save returned _ }
+  claim if succeeds and options.out is not none { save_blob returned _ }
 
   // The blob doesn't replace the table.
-  claim before io.save(path, _, _) {
+  claim before save_blob(path, _) {
     io.is_same_file(path, options.table_file.path()) returned false
   }
 
@@ -96,7 +105,7 @@ fn run(options: Options) {
   source = loading.load(io.read(options.table_file.path()).utf8_lossy())
   blob = packing.pack(source)
   verify(source, blob)
-  if options.out is some(out) { io.save(out.path(), blob) }
+  if options.out is some(out) { save_blob(out.path(), blob) }
 
   // This goes to standard error, so that it can't follow a blob that's saved to /dev/stdout.
   routes = source.rows.size.with_noun("route", "routes")
