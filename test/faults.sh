@@ -91,6 +91,21 @@ for kind in abort exit; do
   expect_report "the decoder's route 3 $invalid" "row 8: wrote \`255 2 1 level-low\`, $lost"
 done
 
+# A crash is still a crash when the check has already failed, and what was found is printed first.
+expect_refusal() {
+  grep -qx "board.irq: the decoder refused the blob: it doesn't begin with IRT1" err \
+    || give_up 'the refusal is missing'
+}
+
+expect_failure 3 'refuse feed'
+expect_refusal
+for kind in panic abort exit; do
+  expect_failure 101 "refuse feed,$kind drop"
+  expect_refusal
+  expect_failure 101 "change route-1,$kind drop"
+  expect_report 'row 6: wrote `32 0 7 level-high`, but the decoder returned `32 0 6 level-high`'
+done
+
 # However long the report is, and however slowly it's read, it names every row.
 awk 'BEGIN {
   print "lines 0-99999\ncores 0-0\npriorities 0-1"

@@ -1,6 +1,7 @@
-//! The real decoder, with one fault. test/faults.sh builds the program with this in its place.
+//! The real decoder, with faults. test/faults.sh builds the program with this in its place.
 //!
 //! The variable FAULT says what goes wrong and where, as in `panic feed` or `abort route-2`.
+//! Commas separate several faults.
 
 use std::sync::atomic::{AtomicUsize, Ordering};
 
@@ -22,6 +23,9 @@ impl Default for Decoder {
 impl Decoder {
     pub fn feed(&mut self, blob: &[u8]) -> Result<(), Error> {
         strike_at("feed");
+        if fault_at("feed").as_deref() == Some("refuse") {
+            return Err(Error::BadMagic);
+        }
         self.real.feed(blob)?;
         self.routes = self.real.routes().to_vec();
         for (index, route) in self.routes.iter_mut().enumerate() {
@@ -48,9 +52,10 @@ impl Drop for Decoder {
 }
 
 fn fault_at(place: &str) -> Option<String> {
-    let fault = std::env::var("FAULT").ok()?;
-    let (kind, wanted) = fault.split_once(' ')?;
-    (wanted == place || wanted == "everywhere").then(|| kind.to_string())
+    std::env::var("FAULT").ok()?.split(',').find_map(|fault| {
+        let (kind, wanted) = fault.split_once(' ')?;
+        (wanted == place || wanted == "everywhere").then(|| kind.to_string())
+    })
 }
 
 fn strike_at(place: &str) {
