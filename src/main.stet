@@ -159,6 +159,9 @@ fn main() -> u8 {
     }
   }
 
+  // However the check ends, the decoder is closed, so a crash in it can't be missed.
+  claim after Firmware.new returned _ { Firmware.close returned _ }
+
   // The exit codes are README.md's, and each has no other cause.
   claim if result == 1 { loading.load failed _ or cli.report called }
   claim if result == 3 { verify failed _ or cli.report called }
