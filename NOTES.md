@@ -31,8 +31,8 @@
   comment may be in any ASCII-based encoding.
 - A decoded route that's out of range is reported by its position and not its values, after a stack trace of the guard
   that stopped it. The row that it should have matched is reported too, and the other routes are still checked.
-- A decoder that crashes as it's closed fails the run too, even if every route had come back. Any mismatches are printed
-  first.
+- A decoder that crashes as it's closed ends the run with 101, even if every route had come back. Any mismatches, or its
+  refusal of the blob, are printed first.
 - There's no time limit on the decoder.
 - A rejected table, a mismatch or a crash leaves an earlier blob at `--out` as it was. `--out` can't be the table itself.
 - `--out /dev/fd/3` is refused if that's a file that isn't empty. To append a blob, use `--out /dev/stdout >> FILE`. If

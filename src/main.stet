@@ -31,10 +31,11 @@ claim never uses files except [files.read, save_blob]
 
 data OutputIsTable {}
 
-// The decoder is left open until the mismatches are printed, so that a crash can't hide them.
+// The decoder is left open until what was found is printed, so that a crash can't hide it.
 data Mismatched { mismatches: List<Mismatch>, firmware: Decoder }
+data Uncompared { undecoded: Undecoded, firmware: Decoder }
 
-fn verify(source: Table, blob: [u8]) fails Undecoded | Mismatched {
+fn verify(source: Table, blob: [u8]) fails Uncompared | Mismatched {
   claim succeeds
     == any Decoder.decode(_, fed, ranges) returned answers {
       fed == blob and ranges == source.ranges and is_exact(source, answers)
@@ -46,11 +47,15 @@ fn verify(source: Table, blob: [u8]) fails Undecoded | Mismatched {
     }
   }
 
-  claim if fails Undecoded { Decoder.decode failed _ }
+  claim if fails Uncompared { Decoder.decode failed _ }
   claim if succeeds { Firmware.close returned _ }
 
   var firmware = Decoder.new()
-  mismatches = comparing.compare(source, firmware.decode(blob, source.ranges))
+  answers = firmware.decode(blob, source.ranges) catch undecoded {
+    fail Uncompared { undecoded, firmware }
+  }
+
+  mismatches = comparing.compare(source, answers)
   if not mismatches.is_empty() { fail Mismatched { mismatches, firmware } }
   firmware.close()
 }
@@ -178,8 +183,9 @@ fn main() -> u8 {
         report_problems(file, rejected.problems)
         exit_rejected
       }
-      Undecoded(undecoded) => {
-        complain(file, messages.describe_undecoded(undecoded))
+      Uncompared(found) => {
+        complain(file, messages.describe_undecoded(found.undecoded))
+        found.firmware.close()
         exit_mismatch
       }
       Mismatched(found) => {
