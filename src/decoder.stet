@@ -43,7 +43,7 @@ pub fn Decoder.decode(edit self, blob: [u8], ranges: Ranges) -> List<Route?> fai
     }
   }
 
-  // Each route is asked for, so none is called invalid unseen, and its guard has these ranges.
+  // Each answer is what valid_route gave for its index, and the guard has these ranges.
   claim if succeeds {
     every index, answer in result {
       any Decoder.valid_route(_, asked, _) returned got { asked == index and got == answer }

@@ -86,6 +86,9 @@ fn run(options: Options) {
     }
   }
 
+  // The blob that's checked follows FORMAT.md, whether or not it's then saved.
+  claim before verify(checked, blob) { format.is_blob_of(checked, blob) }
+
   // What's saved follows FORMAT.md for that table, and a run with --out only succeeds by saving it.
   claim before save_blob(path, saved) {
     path == options.out?.path()
@@ -99,7 +102,11 @@ fn run(options: Options) {
     io.is_same_file(path, options.table_file.path()) returned false
   }
 
-  claim before Log.line(_) { verify returned _ }
+  // "ok" is only printed once the check has passed and the blob has been saved.
+  claim before Log.line(_) {
+    verify returned _ and (options.out is none or save_blob returned _)
+  }
+
   claim if succeeds { verify returned _ }
 
   if options.out is some(out) and io.is_same_file(out.path(), options.table_file.path()) {
@@ -170,6 +177,7 @@ fn main() -> u8 {
   // The exit codes are README.md's, and each has no other cause.
   claim if result == 1 { loading.load failed _ or cli.report called }
   claim if result == 3 { verify failed _ or cli.report called }
+  claim if run returned _ { result == 0 }
   claim if verify failed _ { result == 3 }
   claim if loading.load failed _ { result == 1 }
 
