@@ -8,7 +8,7 @@ Build it with `stet build`, which needs cargo. Keep the folder tmp/main.foreign 
     $ tmp/main examples/board.irq --out tmp/board.bin
     ok: 3 routes packed into 21 bytes and decoded exactly
 
-Without `--out`, it only checks. `--out` may be a pipe or /dev/stdout. All messages go to standard error.
+Without `--out`, it only checks. `--out` may be a file, a pipe or /dev/stdout. All messages go to standard error.
 
 ## The table
     lines      32-255
@@ -22,6 +22,7 @@ Without `--out`, it only checks. `--out` may be a pipe or /dev/stdout. All messa
 
 Declare each of the three ranges once. Both ends are included. Numbers are decimal, or hexadecimal after `0x`, and fit
 in 32 bits. A trigger is `edge-rising`, `edge-falling`, `level-high` or `level-low`. A *row* is a line of the file.
+Rows end with LF or CR LF, and a comment can't hold any other kind of line break.
 
 | Exit code | Meaning | For example |
 |-|-|-|
@@ -41,10 +42,10 @@ in 32 bits. A trigger is `edge-rising`, `edge-falling`, `level-high` or `level-l
 - The blob follows FORMAT.md in every bit. That's proved against src/format.stet, which shares no code with the packer
   or the decoder.
 - A run succeeds only if the decoder, fed this blob, returned each of the table's routes once and nothing else.
-- When the routes are compared, each row that didn't come back exactly once is printed, under its own number. So is
-  each answer that isn't one of the table's routes. No mismatch is found that didn't happen.
+- When the routes are compared, each row that didn't come back exactly once is printed, under its own number. Each
+  answer that isn't one of the table's routes is printed too. The comparison finds no mismatch that isn't in the answers.
 - The only file that's written is the table's blob, at `--out`, after it has passed that check and the decoder has
-  closed. With `--out`, a run only succeeds if it was saved.
+  closed. With `--out`, a run only prints "ok" or succeeds once it's saved.
 
 **Where the proofs stop:**
 - `meaning` in src/syntax.stet restates "The table" above, and src/format.stet restates FORMAT.md. Only a reader can
@@ -53,14 +54,16 @@ in 32 bits. A trigger is `edge-rising`, `edge-falling`, `level-high` or `level-l
   rest of its wording isn't proved.
 - Nothing is proved about the Rust code, so a correct blob isn't proved to pass. Nor is a run proved to end, or not to
   panic, and a crash may come before the report.
-- The blob is followed as far as `save_blob`. That its one line hands the same bytes to the library is only tested.
+- They follow the blob as far as `save_blob`. That it hands those same bytes to Stet's library is only tested.
 - They rely on Stet's library for reading and saving files, for splitting text and for reading digits.
 
 **Checked on every run:** each route is within the declared ranges as it comes back from the decoder, and the blob
 decodes to the table.
 
 **Only tested:**
-- A rejection lists every bad row, in order, and a range that's declared twice alike is rejected.
+- A rejection lists every bad row, in order, as long as all three ranges are declared. A range that's declared twice
+  alike is rejected.
+- An answer is only called invalid if it's out of range, or the decoder panicked or crashed on it.
 - The decoder in decoder/ reads FORMAT.md, at every width, and refuses a blob of the wrong shape.
 - A panic, an abort or an exit in the Rust code gives the exit code above, and saves no blob. test/faults.sh builds the
   program with a faulty decoder to try that.
