@@ -1,7 +1,6 @@
 # irqpack
 Packs a table of interrupt routes into a compact bitfield blob, feeds the blob to the firmware's Rust decoder, and
-succeeds only if exactly the same routes come back. FORMAT.md describes the blob. The decoder is the crate in decoder/,
-which stands in for the team's own (see NOTES.md). To use another, name it in Cargo.toml and call it from src/decoder.rs.
+succeeds only if exactly the same routes come back. FORMAT.md describes the blob. The decoder is the crate in decoder/.
 
 Build it with `stet build`, which needs cargo. Keep the folder tmp/main.foreign beside the program.
 
