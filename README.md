@@ -44,7 +44,8 @@ Rows end with LF or CR LF, and a comment can't hold any other kind of line break
 - When the routes are compared, each row that didn't come back exactly once is printed, under its own number. Each
   answer that isn't one of the table's routes is printed too. The comparison finds no mismatch that isn't in the answers.
 - The only file that's written is the table's blob, at `--out`, after it has passed that check and the decoder has
-  closed. With `--out`, a run only prints "ok" or succeeds once it's saved.
+  closed. With `--out`, a run only prints "ok" or succeeds once it's saved. For an ordinary file, the bytes that
+  are handed to Stet's library are that very blob.
 
 **Where the proofs stop:**
 - `meaning` in src/syntax.stet restates "The table" above, and src/format.stet restates FORMAT.md. Only a reader can
@@ -53,7 +54,8 @@ Rows end with LF or CR LF, and a comment can't hold any other kind of line break
   rest of its wording isn't proved.
 - Nothing is proved about the Rust code, so a correct blob isn't proved to pass. Nor is a run proved to end, or not to
   panic, and a crash may come before the report.
-- They follow the blob as far as `save_blob`. That it hands those same bytes to Stet's library is only tested.
+- For a pipe, a device or a symbolic link, they follow the blob as far as `save_blob`. That it hands those same bytes to
+  Stet's library is only tested, and so is telling such an output from an ordinary file.
 - They rely on Stet's library for reading and saving files, for splitting text and for reading digits.
 
 **Checked on every run:** each route is within the declared ranges as it comes back from the decoder, and the blob

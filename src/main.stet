@@ -27,6 +27,10 @@ claim before save_blob(_, saved) {
   any verify(_, checked) returned _ { checked == saved }
 }
 
+claim before io.save(_, saved, _) {
+  any verify(_, checked) returned _ { checked == saved }
+}
+
 claim never uses files except [files.read, save_blob]
 
 data OutputIsTable {}
@@ -60,13 +64,32 @@ fn verify(source: Table, blob: [u8]) fails Uncompared | Mismatched {
   firmware.close()
 }
 
+// True of a regular file, or of a name that's free. A link isn't one, since it may lead to an open
+// descriptor, as /dev/fd/3 does. Nor is anything in /dev or /sys, which io.save would write in
+// place.
+fn is_ordinary_file(path: Path) -> Bool {
+  name = path.display()
+  is_device = name.starts_with("/dev/") and not name.starts_with("/dev/shm/")
+  if is_device or name.starts_with("/sys/") { return false }
+  io.stat_no_follow(path)?.kind is none | some(:file)
+}
+
 // A file is replaced all or nothing, and a pipe is written to.
 fn save_blob(path: Path, blob: [u8]) {
-  claim before io.save_or_print(out, _) { out == path }
-  claim if succeeds { io.save_or_print returned _ }
-  claim never uses files except [io.save_or_print]
+  claim before io.save(out, saved, _) { out == path and saved == blob }
+  claim before io.save_or_print(out, _) { out == path and is_ordinary_file(path) returned false }
+  claim if succeeds {
+    io.save(path, blob, _) returned _ or io.save_or_print returned _
+  }
 
-  io.save_or_print(path, add => add(blob))
+  claim never uses files except [files.read, io.save, io.save_or_print]
+
+  // io.save_or_print could do both, but a claim can't see what its closure hands over.
+  if is_ordinary_file(path) {
+    io.save(path, blob)
+  } else {
+    io.save_or_print(path, add => add(blob))
+  }
 }
 
 fn run(options: Options) {

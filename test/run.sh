@@ -45,6 +45,15 @@ cp before.img firmware.img
 expect_exit 2 "$PROGRAM" board.irq --out /dev/fd/3 3>> firmware.img
 cmp before.img firmware.img
 
+# A link stays a link, and a misspelled device isn't made into a file.
+echo old > linked.bin
+ln -s linked.bin link.bin
+expect_exit 0 "$PROGRAM" board.irq --out link.bin
+test -L link.bin
+cmp linked.bin board.bin
+expect_exit 2 "$PROGRAM" board.irq --out /dev/fd/stdout
+expect_text err "it's a pipe or a device"
+
 cp board.irq before.irq
 ln -s board.irq soft.bin
 ln board.irq hard.bin
