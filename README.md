@@ -9,6 +9,10 @@ Build it with `stet build`, which needs cargo. Keep the folder tmp/main.foreign 
 
 Without `--out`, it only checks. `--out` may be a file, a pipe or /dev/stdout. All messages go to standard error.
 
+`--list` prints the three declarations and then every route in the blob's order, as `33 1 3 edge-rising # row 7`, once
+the check and any save have succeeded. That's itself a table, which packs to the same blob. It goes to standard output,
+so `--out` can't go there too.
+
 ## The table
     lines      32-255
     cores      0-2

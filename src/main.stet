@@ -1,10 +1,11 @@
-// irqpack TABLE [--out BLOB]
+// irqpack TABLE [--out BLOB] [--list]
 import cli
 import io
 import system
 import ./comparing { Mismatch, is_exact, is_full_report, names }
 import ./decoder { Decoder, Firmware, Undecoded }
 import ./format
+import ./listing
 import ./loading { Problem, is_table_of }
 import ./messages
 import ./packing
@@ -14,6 +15,7 @@ import ./routing { Table }
 data Options {
   table_file: cli.File,
   out: cli.File?,  // save the blob in this file, if it passes the check
+  list: Bool,      // print every route, if the check and any save succeed
 }
 
 Options is cli.Cli { table_file as "TABLE", out as "-o --out BLOB" }
@@ -34,6 +36,7 @@ claim before io.save(_, saved, _) {
 claim never uses files except [files.read, save_blob]
 
 data OutputIsTable {}
+data OutputIsList {}
 
 // The decoder is left open until what was found is printed, so that a crash can't hide it.
 data Mismatched { mismatches: List<Mismatch>, firmware: Decoder }
@@ -92,6 +95,11 @@ fn save_blob(path: Path, blob: [u8]) {
   }
 }
 
+// The library prints for these two names, even on a machine that has no such files.
+fn is_standard_output(path: Path) -> Bool {
+  path.display() is "/dev/stdout" | "/dev/fd/1" or io.is_same_file(path, "/dev/stdout")
+}
+
 fn run(options: Options) {
   // Only a table that was accepted is packed, and success waits for the check against that table.
   claim before packing.pack(packed) {
@@ -132,8 +140,26 @@ fn run(options: Options) {
 
   claim if succeeds { verify returned _ }
 
+  // The list is of the table that passed the check, and comes after any save.
+  claim before listing.print(listed) {
+    options.list
+      and (last loading.load returned loaded and identical(loaded, listed))
+      and verify returned _
+      and (options.out is none or save_blob returned _)
+  }
+
+  claim if succeeds and options.list { listing.print returned _ }
+  claim never uses Stdout except [listing.print, save_blob]
+
+  // The blob and the list never share standard output.
+  claim before save_blob(path, _) { not options.list or is_standard_output(path) returned false }
+
   if options.out is some(out) and io.is_same_file(out.path(), options.table_file.path()) {
     fail OutputIsTable {}
+  }
+
+  if options.list and options.out is some(out) and is_standard_output(out.path()) {
+    fail OutputIsList {}
   }
 
   // Bytes that aren't UTF-8 are harmless in a comment, and anywhere else the row is refused.
@@ -141,6 +167,7 @@ fn run(options: Options) {
   blob = packing.pack(source)
   verify(source, blob)
   if options.out is some(out) { save_blob(out.path(), blob) }
+  if options.list { listing.print(source) }
 
   // This goes to standard error, so that it can't follow a blob that's saved to /dev/stdout.
   routes = source.rows.size.with_noun("route", "routes")
@@ -210,6 +237,8 @@ fn main() -> u8 {
     return match take failure {
       io.Error(e) => io.report(exit_file_error, "irqpack: {e}")
       OutputIsTable(_) => io.report(exit_file_error, "irqpack: --out would overwrite the table")
+      OutputIsList(_) =>
+        io.report(exit_file_error, "irqpack: --list and --out can't both use standard output")
       loading.Rejected(rejected) => {
         report_problems(file, rejected.problems)
         exit_rejected

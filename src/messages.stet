@@ -74,7 +74,4 @@ pub fn describe_mismatch(mismatch: Mismatch) -> Text {
 
 fn written(row: Row) -> Text { "row {row.number}: wrote {spelled(row.route)}" }
 
-// Spells a route as a table does.
-fn spelled(route: Route) -> Text {
-  "`{route.line} {route.core} {route.priority} {route.trigger.word}`"
-}
+fn spelled(route: Route) -> Text { "`{route.spelled()}`" }

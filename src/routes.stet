@@ -32,6 +32,9 @@ pub fn Route.number(self, field: Field) -> u32 {
   }
 }
 
+// Spells a route as a table does.
+pub fn Route.spelled(self) -> Text { "{@line} {@core} {@priority} {@trigger.word}" }
+
 pub fn Ranges.range(self, field: Field) -> Range {
   claim result == [@lines, @cores, @priorities][Int(field)]
 

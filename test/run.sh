@@ -54,6 +54,27 @@ cmp linked.bin board.bin
 expect_exit 2 "$PROGRAM" board.irq --out /dev/fd/stdout
 expect_text err "it's a pipe or a device"
 
+# The list is a table for the same blob, and it can be printed while the blob goes to another pipe.
+"$PROGRAM" board.irq --list --out /dev/fd/3 3>&1 > listed.irq | cmp - board.bin
+"$PROGRAM" listed.irq --out /dev/stdout | cmp - board.bin
+
+# But they can't share standard output, by any name, whether that's a file or a pipe.
+for name in /dev/stdout /dev/fd/1 /dev/fd/3 stdout.bin out; do
+  expect_exit 2 sh -c '"$0" board.irq --list --out "$1" 3>&1' "$PROGRAM" "$name"
+  expect_text err "irqpack: --list and --out can't both use standard output"
+  test ! -s out
+done
+for name in /dev/stdout /dev/fd/3 /dev/stderr stdout.bin; do
+  { "$PROGRAM" board.irq --list --out "$name" 2>&1 3>&1 || echo "$?"; } | cat > out
+  printf '%s\n' "irqpack: --list and --out can't both use standard output" 2 | cmp - out
+done
+
+# A list that's lost isn't a success.
+if [ -c /dev/full ]; then
+  expect_exit 2 sh -c '"$0" board.irq --list > /dev/full' "$PROGRAM"
+  test "$(grep -c '^ok: ' err)" = 0
+fi
+
 cp board.irq before.irq
 ln -s board.irq soft.bin
 ln board.irq hard.bin
