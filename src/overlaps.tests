@@ -1,0 +1,29 @@
+// There are few lines, so that ranges often overlap, touch and start together.
+type Few = u32 where it <= 11
+
+fn ranges_of(ends: [(Few, Few)]) -> List<Range> {
+  ends.map(((one, other)) => Range { low: min(one, other), high: max(one, other) })
+}
+
+// Tries each line in turn.
+fn model_overlap(range: Range, others: [Range]) -> Overlap? {
+  for line in range.low..=range.high {
+    if others.find_where(other => other.has(line)) is some(first) { return Overlap { line, first } }
+  }
+
+  none
+}
+
+test "a range's overlap is its lowest line that an earlier one has" (ends: List<(Few, Few)>) {
+  ranges = ranges_of(ends)
+  found = with_earlier(ranges)
+  for index, range in ranges {
+    expect found.get(index) == model_overlap(range, ranges[..index])
+  }
+}
+
+test "the widest ranges can overlap at the last line" {
+  top = u32.max_value()
+  expect with_earlier([Range { low: top, high: top }, Range { low: 0, high: top }])
+    == Map.of_pairs([(1, Overlap { line: top, first: 0 })])
+}
