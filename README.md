@@ -27,6 +27,13 @@ Declare each of the three ranges once. Both ends are included. Numbers are decim
 in 32 bits. A trigger is `edge-rising`, `edge-falling`, `level-high` or `level-low`. A *row* is a line of the file.
 Rows end with LF or CR LF, and a comment can't hold any other kind of line break.
 
+| Row | What it does |
+|-|-|
+| `40-47 1 3 edge-rising` | A *span* routes each of its lines. It's spelled like a declared range, so `40-40` is allowed and `47-40` isn't |
+
+The blob has the rows in written order, with each span ascending. Spans may give 1,000,000 routes in all. Single rows
+are unlimited.
+
 | Exit code | Meaning | For example |
 |-|-|-|
 | 0 | Every route came back exactly | |

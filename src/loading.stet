@@ -1,25 +1,34 @@
 // Turns a table's text into a Table, or into a list of all that's wrong with it.
 part proofs/loading
 
-import ./routes { Field, Range, Ranges, Route }
+import ./overlaps
+import ./routes { Field, Range, Ranges, Route, Settings }
 import ./routing { Refusal, Row, Table }
-import ./syntax { Mistake, meaning }
+import ./syntax { Mistake, Statement, meaning }
+
+// This limit is on the routes that spans give. Rows of one line aren't counted.
+pub const max_bulk_routes = 1_000_000
 
 pub type Problem =
   | unreadable(row: Int, Mistake)
   | declared_twice(row: Int, Field, first_row: Int)
   | undeclared(Field)
   | refused(row: Int, Refusal)
+  | too_many_routes
 
 // The problems are in the order of their rows, and those that have no row come last.
 pub data Rejected { problems: List<Problem> }
 
 data Declaration { row: Int, range: Range }
 
+// The lines that a row routes.
+data Block { row: Int, lines: Range, settings: Settings }
+
 // What the text says, before its routes are checked.
 type Draft {
   declarations: Map<Field, Declaration> = Map(),
-  rows: List<Row> = [],
+  blocks: List<Block> = [],
+  span_routes: Int = 0,
   problems: List<Problem> = [],
 }
 
@@ -35,20 +44,33 @@ spec fn is_in_table(line: [u8], number: Int, source: Table) -> Bool {
     none => false
     some(:blank) => true
     some(:declaration(field, range)) => source.ranges.range(field) == range
-    some(:route(route)) =>
-      source.rows.get(route.line) is some(row) and row.number == number and row.route == route
+    some(:route(route)) => has_route(source, number, route)
+    some(:span(range, settings)) => every at: u32 {
+      if range.has(at) { has_route(source, number, settings.route(at)) }
+    }
   }
 }
 
-spec fn route_in(lines: [Str], row: Int) -> Route? {
-  if 1 <= row <= lines.size and meaning(lines[row - 1]) is some(:route(route)) {
-    route
-  } else {
-    none
+spec fn has_route(source: Table, number: Int, route: Route) -> Bool {
+  source.rows.get(route.line) is some(row) and row.number == number and row.route == route
+}
+
+spec fn statement_in(lines: [Str], row: Int) -> Statement? {
+  if 1 <= row <= lines.size { meaning(lines[row - 1]) } else { none }
+}
+
+// The route that this row lists for this line.
+spec fn route_in(lines: [Str], row: Int, line: u32) -> Route? {
+  match statement_in(lines, row) {
+    some(:route(route)) if route.line == line => route
+    some(:span(range, settings)) if range.has(line) => settings.route(line)
+    else => none
   }
 }
 
-spec fn is_written(lines: [Str], row: Row) -> Bool { route_in(lines, row.number) == row.route }
+spec fn is_written(lines: [Str], row: Row) -> Bool {
+  route_in(lines, row.number, row.route.line) == row.route
+}
 
 spec fn declares(lines: [Str], row: Int, field: Field) -> Bool {
   1 <= row <= lines.size
@@ -62,8 +84,20 @@ spec fn is_declared(lines: [Str], field: Field, range: Range) -> Bool {
 
 spec fn is_in_order(rows: [Row]) -> Bool {
   every later in 0..rows.size {
-    every earlier in 0..later { rows[earlier].number < rows[later].number }
+    every earlier in 0..later { comes_before(rows[earlier], rows[later]) }
   }
+}
+
+spec fn comes_before(one: Row, other: Row) -> Bool {
+  if one.number == other.number {
+    one.route.line < other.route.line
+  } else {
+    one.number < other.number
+  }
+}
+
+spec fn span_size(line: [u8]) -> Int {
+  if meaning(line) is some(:span(range, _)) { range.high - range.low + 1 } else { 0 }
 }
 
 // The text really has this problem, in the rows that it names.
@@ -75,11 +109,11 @@ spec fn has_problem(lines: [Str], problem: Problem) -> Bool {
     :undeclared(field) => every row in 1..=lines.size { not declares(lines, row, field) }
     :refused(row, :listed_twice(first)) => is_written(lines, first)
       and first.number < row
-      and route_in(lines, row)?.line == first.route.line
+      and route_in(lines, row, first.route.line) is not none
     :refused(row, :out_of_range(field, number, range)) => is_declared(lines, field, range)
-      and route_in(lines, row) is some(route)
-      and route.number(field) == number
+      and (any line: u32 { route_in(lines, row, line)?.number(field) == number })
       and not (range.low <= number <= range.high)
+    :too_many_routes => lines.sum(line => span_size(line)) > 1_000_000
   }
 }
 
@@ -90,7 +124,7 @@ spec fn has_problems(lines: [Str], problems: [Problem]) -> Bool {
 pub fn load(text: Str) -> Table fails Rejected {
   claim if succeeds { is_table_of(text.lines(), result) }
 
-  // The routes are in the order that they were written.
+  // The routes are in the order that they were written, and each span's are ascending.
   claim if succeeds { is_in_order(result.rows.values()) }
 
   // A good table is never rejected, and a good row is never blamed.
@@ -100,39 +134,62 @@ pub fn load(text: Str) -> Table fails Rejected {
 
   lines = text.lines()
   var draft = read_rows(lines)
-  spec read = draft
   for field in Field.all {
     if not draft.declarations.has(field) { draft.problems.push(:undeclared(field)) }
   }
 
-  var loaded = Table.new(draft.ranges() else fail rejection(draft.problems))
-  var refused = Map<u32, Row>()  // These rows aren't in the table, but they still list their lines.
-  for index, row in draft.rows {
-    invariant has_problems(lines, draft.problems)
-    invariant every _, added in loaded.rows { draft.rows[..index].has(added) }
-    invariant every line, earlier in refused {
-      earlier.route.line == line and draft.rows[..index].has(earlier)
-    }
+  ranges = draft.ranges() else fail rejection(draft.problems)
+  problems = draft.problems + block_problems(draft.blocks, ranges)
+  if not problems.is_empty() { fail rejection(problems) }
 
-    invariant if draft.problems.is_empty() {
-      read.problems.is_empty()
-        and loaded.rows.values() == draft.rows[..index]
-        and every earlier in draft.rows[..index] { loaded.rows.get(earlier.route.line) == earlier }
-    }
+  // Nothing has looked at a span's lines one by one yet, and from here on there's a limit to them.
+  if draft.span_routes > max_bulk_routes { fail rejection([:too_many_routes]) }
+  expand(draft.blocks, ranges)
+}
 
-    loaded.add(row) catch refusal {
-      draft.problems.push(:refused(row.number, refusal))
-      refused[row.route.line] = row
-      continue
-    }
-
-    if refused.get(row.route.line) is some(earlier) {
-      draft.problems.push(:refused(row.number, :listed_twice(earlier)))
+// Each bad block has one problem, which is the first that applies.
+fn block_problems(blocks: [Block], ranges: Ranges) -> List<Problem> {
+  repeated = overlaps.with_earlier(blocks.map(block => block.lines))
+  var problems = List<Problem>()
+  for index, block in blocks {
+    outside = lines_refusal(block.lines, ranges) else settings_refusal(block.settings, ranges)
+    if outside is some(refusal) {
+      problems.push(:refused(block.row, refusal))
+    } else if repeated.get(index) is some(overlap) {
+      problems.push(:refused(block.row, :listed_twice(blocks[overlap.first].row_for(overlap.line))))
     }
   }
 
-  if not draft.problems.is_empty() { fail rejection(draft.problems) }
-  loaded
+  problems
+}
+
+fn lines_refusal(lines: Range, ranges: Ranges) -> Refusal? {
+  :out_of_range(:line, try lines.lowest_outside(ranges.lines), ranges.lines)
+}
+
+fn settings_refusal(settings: Settings, ranges: Ranges) -> Refusal? {
+  Settings { core, priority, .. } = settings
+  if not ranges.cores.has(core) { return :out_of_range(:core, core, ranges.cores) }
+  if ranges.priorities.has(priority) {
+    none
+  } else {
+    :out_of_range(:priority, priority, ranges.priorities)
+  }
+}
+
+fn Block.row_for(self, line: u32) -> Row { Row { number: @row, route: @settings.route(line) } }
+
+fn expand(blocks: [Block], ranges: Ranges) -> Table {
+  var expanded = Table.new(ranges)
+  for block in blocks {
+    for line in block.lines.low..=block.lines.high {
+      expanded.add(block.row_for(line)) catch _ {
+        panic("row {block.row} passed its checks, but is bad")
+      }
+    }
+  }
+
+  expanded
 }
 
 fn read_rows(lines: [Str]) -> Draft {
@@ -156,7 +213,14 @@ fn Draft.read_row(edit self, row: Int, text: Str) {
 
   match statement {
     :blank => {}
-    :route(route) => @rows.push(Row { number: row, route })
+    :route(route) => {
+      lines = Range { low: route.line, high: route.line }
+      @blocks.push(Block { row, lines, settings: route.settings() })
+    }
+    :span(lines, settings) => {
+      @blocks.push(Block { row, lines, settings })
+      @span_routes += lines.size()
+    }
     :declaration(field, range) => if @declarations.get(field) is some(first) {
       @problems.push(:declared_twice(row, field, first.row))
     } else {
@@ -177,7 +241,7 @@ fn rejection(problems: [Problem]) -> Rejected {
   Rejected {
     problems: problems.sorted_by(problem => match problem {
       :unreadable(row, _) | :declared_twice(row, _, _) | :refused(row, _) => row
-      :undeclared(_) => Int.max_value()
+      :undeclared(_) | :too_many_routes => Int.max_value()
     }),
   }
 }

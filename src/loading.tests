@@ -135,7 +135,7 @@ fn reported_faults(text: Str) -> List<Int?> {
   _ = load(text) catch rejected {
     return rejected.problems.map(problem => match problem {
       :unreadable(row, _) | :declared_twice(row, _, _) | :refused(row, _) => some(row)
-      :undeclared(_) => none
+      :undeclared(_) | :too_many_routes => none
     })
   }
 
@@ -146,4 +146,36 @@ test "the rows that are reported are those at fault, once each and in order" (dr
   ending = each(List<AnyRow>(), Field.all.map(field => AnyRow.declares(field, 2)))
   rows = drawn + ending
   expect reported_faults(rows.map(row => row.spelled()).join("\n")) == model_faults(rows)
+}
+
+test "a span routes each of its lines, where it's written" {
+  expect load("{declarations}50 0 1 level-high\n40-41 1 3 level-high\n33-33 2 1 level-high").rows
+      .values()
+    == [
+      Row { number: 4, route: route(50, 0, 1) },
+      Row { number: 5, route: route(40, 1, 3) },
+      Row { number: 5, route: route(41, 1, 3) },
+      Row { number: 6, route: route(33, 2, 1) },
+    ]
+}
+
+test "a span is refused for its lowest line that's out of range" {
+  (span, line) = each(("30-300", u32(30)), ("255-256", u32(256)), ("300-400", u32(300)))
+  expect load("{declarations}{span} 9 9 level-low") fails Rejected {
+    problems: [:refused(4, :out_of_range(:line, line, board.lines))],
+  }
+}
+
+const widest = "lines 0-0xffffffff\ncores 0-0\npriorities 0-0\n"
+
+test "a span of one line counts toward the limit, and the widest is refused at once" {
+  spans =
+    each("0-999999 0 0 level-low\n1000000-1000000 0 0 level-low", "0-0xffffffff 0 0 level-low")
+  expect load(widest + spans) fails Rejected { problems: [:too_many_routes] }
+}
+
+test "only a table that's otherwise good has too many routes" {
+  expect load("{widest}0-0xffffffff 0 0 level-low\nnonsense") fails Rejected {
+    problems: [:unreadable(5, _)],
+  }
 }

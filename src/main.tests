@@ -219,7 +219,7 @@ test "nothing is listed after a rejection, a mismatch or a failed save" with sce
 
 test "the blob and the list can't share standard output" with scenarios {
   out = each("/dev/stdout", "/dev/fd/1")
-  with_table(board + "40 1 3 edge-rising", () => {
+  with_table(header + "40-47 1 3 edge-rising\n", () => {
     expect run_command("board.irq --list --out {out}") == CommandResult {
       exit_code: 2,
       stderr: "irqpack: --list and --out can't both use standard output\n",
@@ -240,5 +240,29 @@ test "the list of any table packs to the same blob" (drawn: AnyTable) with scena
     expect run_command("listed.irq --out listed.bin").exit_code == 0
     expect read_file_bytes("board.bin") == packing.pack(source)
     expect read_file_bytes("listed.bin") == packing.pack(source)
+  })
+}
+
+const header = "lines 32-255\ncores 0-3\npriorities 1-7\n"
+
+fn rejected(lines: [Str]) -> CommandResult {
+  complaints(1, lines + ["the table was rejected, and nothing was packed"])
+}
+
+test "a span is refused for its lowest listed line, even if a bad row lists it" with scenarios {
+  rows = "46 0 1 level-low\n44-45 9 1 level-low\n44 0 1 level-low\n40-47 1 3 edge-rising\n"
+  with_table(header + rows, () => {
+    expect run_command("board.irq") == rejected([
+      "row 5: core 9 is outside the declared range 0-3",
+      "row 6: line 44 is already listed in row 5",
+      "row 7: line 44 is already listed in row 5",
+    ])
+  })
+}
+
+test "a span's lines are checked before its core" with scenarios {
+  with_table(header + "250-4294967295 9 3 edge-rising\n", () => {
+    expect run_command("board.irq")
+      == rejected(["row 4: line 256 is outside the declared range 32-255"])
   })
 }

@@ -1,7 +1,7 @@
 // The words in which the command reports what's wrong.
 import ./comparing { Mismatch }
 import ./decoder { Undecoded }
-import ./loading { Problem }
+import ./loading { Problem, max_bulk_routes }
 import ./routes { Range, Route, Trigger }
 import ./routing { Refusal, Row }
 import ./syntax { Mistake }
@@ -19,6 +19,7 @@ pub fn describe_problem(problem: Problem) -> Text {
     :declared_twice(row, field, first_row) =>
       "row {row}: the range of {field.plural} is already declared in row {first_row}"
     :undeclared(field) => "a row `{field.plural} LOW-HIGH` has to declare the {field.plural}"
+    :too_many_routes => "too many routes: spans may give {max_bulk_routes.with_commas()} in all"
   }
 }
 

@@ -10,6 +10,9 @@ pub table Trigger | word: Str      | code: u32 {
 
 pub data Route { line: u32, core: u32, priority: u32, trigger: Trigger }
 
+// A route without its line.
+pub data Settings { core: u32, priority: u32, trigger: Trigger }
+
 // Both ends are included.
 pub data Range { low: u32, high: u32 } where low <= high
 
@@ -32,6 +35,16 @@ pub fn Route.number(self, field: Field) -> u32 {
   }
 }
 
+pub fn Route.settings(self) -> Settings {
+  Settings { core: @core, priority: @priority, trigger: @trigger }
+}
+
+pub fn Settings.route(self, line: u32) -> Route {
+  claim result == Route { line, core: @core, priority: @priority, trigger: @trigger }
+
+  Route { line, core: @core, priority: @priority, trigger: @trigger }
+}
+
 // Spells a route as a table does.
 pub fn Route.spelled(self) -> Text { "{@line} {@core} {@priority} {@trigger.word}" }
 
@@ -46,6 +59,13 @@ pub fn Ranges.range(self, field: Field) -> Range {
 }
 
 pub fn Range.has(self, number: u32) -> Bool { @low <= number <= @high }
+
+pub fn Range.size(self) -> Int { Int(@high) - Int(@low) + 1 }
+
+pub fn Range.lowest_outside(self, allowed: Range) -> u32? {
+  if not allowed.has(@low) { return @low }
+  if @high > allowed.high { allowed.high + 1 } else { none }
+}
 
 pub fn Ranges.allow(self, route: Route) -> Bool {
   claim result

@@ -1,10 +1,11 @@
-// Reads one row of a table's text. A row is blank, a declaration or a route:
+// Reads one row of a table's text. A row is blank, a declaration, a route or a span:
 //
 //   cores 0-3             # a declaration
 //   0x20 1 5 level-high   # line, core, priority, trigger
-import ./routes { Field, Range, Route, Trigger }
+//   40-47 1 3 level-low   # a span, which routes each of its lines
+import ./routes { Field, Range, Route, Settings, Trigger }
 
-pub type Statement = blank | declaration(Field, Range) | route(Route)
+pub type Statement = blank | declaration(Field, Range) | route(Route) | span(Range, Settings)
 
 // Some editors start a new line at one of these, so a comment could swallow the route after it.
 pub table LineBreak   | text: Str  | code_point: Str {
@@ -37,12 +38,11 @@ pub spec fn meaning(row: [u8]) -> Statement? {
   }
 
   if words.size != 4 { return none }
-  :route(Route {
-    line: try number_meant(words[0]),
-    core: try number_meant(words[1]),
-    priority: try number_meant(words[2]),
-    trigger: try trigger_meant(words[3]),
-  })
+  core = try number_meant(words[1])
+  priority = try number_meant(words[2])
+  trigger = try trigger_meant(words[3])
+  if number_meant(words[0]) is some(line) { return :route(Route { line, core, priority, trigger }) }
+  :span(try range_meant(words[0]), Settings { core, priority, trigger })
 }
 
 // These are Unicode's mandatory line breaks, apart from LF and CR.
@@ -103,12 +103,11 @@ pub fn parse_row(text: Str) -> Statement fails Mistake {
       field = Field.all.first_where(known => known.plural == plural) else fail Mistake.bad_shape
       :declaration(field, parse_range(word) else fail Mistake.bad_range(field, word))
     }
-    [line, core, priority, trigger] => :route(Route {
-      line: parse_field(:line, line),
-      core: parse_field(:core, core),
-      priority: parse_field(:priority, priority),
-      trigger: parse_trigger(trigger),
-    })
+    [lines, core, priority, trigger] => if parse_number(lines) is some(line) {
+      :route(parse_settings(core, priority, trigger).route(line))
+    } else {
+      :span(parse_span(lines), parse_settings(core, priority, trigger))
+    }
     else => fail Mistake.bad_shape
   }
 }
@@ -117,6 +116,24 @@ fn line_break_in(comment: Str) -> LineBreak? {
   claim (result is not none) == looks_broken(comment)
 
   LineBreak.all.first_where(line_break => comment.contains(line_break.text))
+}
+
+// A word such as `-1` was meant as a number, and one such as `47-40` as a span.
+fn parse_span(word: Str) -> Range {
+  claim if succeeds { range_meant(word) == result } else { range_meant(word) is none }
+
+  parse_range(word) else {
+    if parse_number(word.cut('-').0) is none { fail Mistake.bad_number(:line, word) }
+    fail Mistake.bad_range(:line, word)
+  }
+}
+
+fn parse_settings(core: Str, priority: Str, trigger: Str) -> Settings {
+  Settings {
+    core: parse_field(:core, core),
+    priority: parse_field(:priority, priority),
+    trigger: parse_trigger(trigger),
+  }
 }
 
 fn parse_field(field: Field, word: Str) -> u32 {

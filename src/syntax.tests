@@ -55,3 +55,12 @@ test "any route reads back as it was written" (written: Route) {
   text = "{written.line} 0x{written.core.hex(1)} {written.priority} {written.trigger.word}"
   expect parse_row(text) == :route(written)
 }
+
+test "a span is spelled like a declared range" {
+  settings = route(0, 1, 3).settings()
+  expect parse_row("40-0x2f 1 3 level-high") == :span(Range { low: 40, high: 47 }, settings)
+  expect parse_row("40-40 1 3 level-high") == :span(Range { low: 40, high: 40 }, settings)
+
+  word = each("47-40", "40-", "40-41-42", "40-4294967296")
+  expect parse_row("{word} 1 3 level-high") fails Mistake.bad_range(:line, word)
+}

@@ -4,22 +4,37 @@ part of loading
 // The draft has what the first `count` lines say, and nothing that isn't in the text.
 spec fn Draft.is_reading_of(self, lines: [Str], count: Int) -> Bool {
   0 <= count <= lines.size
-    and is_in_order(@rows)
+    and (every later in 0..@blocks.size {
+      every earlier in 0..later { @blocks[earlier].row < @blocks[later].row }
+    })
     and has_problems(lines, @problems)
-    and (every row in @rows { row.number <= count and is_written(lines, row) })
+    and (every block in @blocks { block.row <= count and block_in(lines, block.row) == block })
+    and @span_routes == lines[..count].sum(line => span_size(line))
     and (every field, first in @declarations {
       1 <= first.row <= count
         and meaning(lines[first.row - 1]) == some(:declaration(field, first.range))
     })
-    and (every at in 0..count { @has_read(lines[at], at + 1) })
+    and (every at in 0..count { @has_read(lines, at + 1) })
 }
 
-spec fn Draft.has_read(self, line: [u8], number: Int) -> Bool {
-  match meaning(line) {
+spec fn Draft.has_read(self, lines: [Str], number: Int) -> Bool {
+  match statement_in(lines, number) {
     none => not @problems.is_empty()
     some(:blank) => true
     some(:declaration(field, _)) =>
       @declarations.get(field) is some(first) and (first.row == number or not @problems.is_empty())
-    some(:route(route)) => any row in @rows { row.number == number and row.route == route }
+    some(:route(_) | :span(_, _)) => any block in @blocks { block.row == number }
+  }
+}
+
+spec fn block_in(lines: [Str], row: Int) -> Block? {
+  match statement_in(lines, row) {
+    some(:route(route)) => Block {
+      row,
+      lines: Range { low: route.line, high: route.line },
+      settings: route.settings(),
+    }
+    some(:span(range, settings)) => Block { row, lines: range, settings }
+    else => none
   }
 }
