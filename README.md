@@ -30,6 +30,7 @@ Rows end with LF or CR LF, and a comment can't hold any other kind of line break
 | Row | What it does |
 |-|-|
 | `40-47 1 3 edge-rising` | A *span* routes each of its lines. It's spelled like a declared range, so `40-40` is allowed and `47-40` isn't |
+| `reserved 50` or `reserved 50-59` | Names lines that must have no route. Such rows may overlap each other |
 
 The blob has the rows in written order, with each span ascending. Spans may give 1,000,000 routes in all. Single rows
 are unlimited.

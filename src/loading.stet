@@ -14,7 +14,16 @@ pub type Problem =
   | declared_twice(row: Int, Field, first_row: Int)
   | undeclared(Field)
   | refused(row: Int, Refusal)
+  | reserved(row: Int, line: u32, reserving_row: Int)
   | too_many_routes
+
+pub fn Problem.row(self) -> Int? {
+  match self {
+    :unreadable(row, _) | :declared_twice(row, _, _) | :refused(row, _) | :reserved(row, _, _) =>
+      row
+    :undeclared(_) | :too_many_routes => none
+  }
+}
 
 // The problems are in the order of their rows, and those that have no row come last.
 pub data Rejected { problems: List<Problem> }
@@ -24,11 +33,14 @@ data Declaration { row: Int, range: Range }
 // The lines that a row routes.
 data Block { row: Int, lines: Range, settings: Settings }
 
+data Reservation { row: Int, lines: Range }
+
 // What the text says, before its routes are checked.
 type Draft {
   declarations: Map<Field, Declaration> = Map(),
   blocks: List<Block> = [],
   span_routes: Int = 0,
+  reservations: List<Reservation> = [],
   problems: List<Problem> = [],
 }
 
@@ -48,6 +60,9 @@ spec fn is_in_table(line: [u8], number: Int, source: Table) -> Bool {
     some(:span(range, settings)) => every at: u32 {
       if range.has(at) { has_route(source, number, settings.route(at)) }
     }
+    some(:reserved(range)) => source.ranges.lines.has(range.low)
+      and source.ranges.lines.has(range.high)
+      and every at, _ in source.rows { not range.has(at) }
   }
 }
 
@@ -66,6 +81,10 @@ spec fn route_in(lines: [Str], row: Int, line: u32) -> Route? {
     some(:span(range, settings)) if range.has(line) => settings.route(line)
     else => none
   }
+}
+
+spec fn reserves(lines: [Str], row: Int, line: u32) -> Bool {
+  statement_in(lines, row) is some(:reserved(range)) and range.low <= line <= range.high
 }
 
 spec fn is_written(lines: [Str], row: Row) -> Bool {
@@ -100,6 +119,19 @@ spec fn span_size(line: [u8]) -> Int {
   if meaning(line) is some(:span(range, _)) { range.high - range.low + 1 } else { 0 }
 }
 
+spec fn mentions(lines: [Str], row: Int, field: Field, number: u32) -> Bool {
+  match statement_in(lines, row) {
+    some(:route(route)) => route.number(field) == number
+    some(:span(range, settings)) => if field is :line {
+      range.has(number)
+    } else {
+      settings.route(0).number(field) == number
+    }
+    some(:reserved(range)) => field is :line and range.has(number)
+    else => false
+  }
+}
+
 // The text really has this problem, in the rows that it names.
 spec fn has_problem(lines: [Str], problem: Problem) -> Bool {
   match problem {
@@ -111,8 +143,10 @@ spec fn has_problem(lines: [Str], problem: Problem) -> Bool {
       and first.number < row
       and route_in(lines, row, first.route.line) is not none
     :refused(row, :out_of_range(field, number, range)) => is_declared(lines, field, range)
-      and (any line: u32 { route_in(lines, row, line)?.number(field) == number })
+      and mentions(lines, row, field, number)
       and not (range.low <= number <= range.high)
+    :reserved(row, line, reserving) =>
+      route_in(lines, row, line) is not none and reserves(lines, reserving, line)
     :too_many_routes => lines.sum(line => span_size(line)) > 1_000_000
   }
 }
@@ -139,7 +173,9 @@ pub fn load(text: Str) -> Table fails Rejected {
   }
 
   ranges = draft.ranges() else fail rejection(draft.problems)
-  problems = draft.problems + block_problems(draft.blocks, ranges)
+  problems = draft.problems
+    + block_problems(draft.blocks, draft.reservations, ranges)
+    + reservation_problems(draft.reservations, ranges)
   if not problems.is_empty() { fail rejection(problems) }
 
   // Nothing has looked at a span's lines one by one yet, and from here on there's a limit to them.
@@ -148,19 +184,29 @@ pub fn load(text: Str) -> Table fails Rejected {
 }
 
 // Each bad block has one problem, which is the first that applies.
-fn block_problems(blocks: [Block], ranges: Ranges) -> List<Problem> {
-  repeated = overlaps.with_earlier(blocks.map(block => block.lines))
+fn block_problems(blocks: [Block], reservations: [Reservation], ranges: Ranges) -> List<Problem> {
+  listed = blocks.map(block => block.lines)
+  reserved = overlaps.with_others(listed, reservations.map(reservation => reservation.lines))
+  repeated = overlaps.with_earlier(listed)
   var problems = List<Problem>()
   for index, block in blocks {
     outside = lines_refusal(block.lines, ranges) else settings_refusal(block.settings, ranges)
     if outside is some(refusal) {
       problems.push(:refused(block.row, refusal))
+    } else if reserved.get(index) is some(overlap) {
+      problems.push(:reserved(block.row, overlap.line, reservations[overlap.first].row))
     } else if repeated.get(index) is some(overlap) {
       problems.push(:refused(block.row, :listed_twice(blocks[overlap.first].row_for(overlap.line))))
     }
   }
 
   problems
+}
+
+fn reservation_problems(reservations: [Reservation], ranges: Ranges) -> List<Problem> {
+  reservations.filter_map(
+    reservation => Problem.refused(reservation.row, try lines_refusal(reservation.lines, ranges))
+  )
 }
 
 fn lines_refusal(lines: Range, ranges: Ranges) -> Refusal? {
@@ -213,14 +259,13 @@ fn Draft.read_row(edit self, row: Int, text: Str) {
 
   match statement {
     :blank => {}
-    :route(route) => {
-      lines = Range { low: route.line, high: route.line }
-      @blocks.push(Block { row, lines, settings: route.settings() })
-    }
+    :route(route) =>
+      @blocks.push(Block { row, lines: Range.single(route.line), settings: route.settings() })
     :span(lines, settings) => {
       @blocks.push(Block { row, lines, settings })
       @span_routes += lines.size()
     }
+    :reserved(lines) => @reservations.push(Reservation { row, lines })
     :declaration(field, range) => if @declarations.get(field) is some(first) {
       @problems.push(:declared_twice(row, field, first.row))
     } else {
@@ -238,10 +283,5 @@ fn Draft.ranges(self) -> Ranges? {
 }
 
 fn rejection(problems: [Problem]) -> Rejected {
-  Rejected {
-    problems: problems.sorted_by(problem => match problem {
-      :unreadable(row, _) | :declared_twice(row, _, _) | :refused(row, _) => row
-      :undeclared(_) | :too_many_routes => Int.max_value()
-    }),
-  }
+  Rejected { problems: problems.sorted_by(problem => problem.row() else Int.max_value()) }
 }

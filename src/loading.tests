@@ -132,13 +132,7 @@ fn model_faults(rows: [AnyRow]) -> List<Int?> {
 }
 
 fn reported_faults(text: Str) -> List<Int?> {
-  _ = load(text) catch rejected {
-    return rejected.problems.map(problem => match problem {
-      :unreadable(row, _) | :declared_twice(row, _, _) | :refused(row, _) => some(row)
-      :undeclared(_) | :too_many_routes => none
-    })
-  }
-
+  _ = load(text) catch rejected { return rejected.problems.map(problem => problem.row()) }
   []
 }
 
@@ -177,5 +171,16 @@ test "a span of one line counts toward the limit, and the widest is refused at o
 test "only a table that's otherwise good has too many routes" {
   expect load("{widest}0-0xffffffff 0 0 level-low\nnonsense") fails Rejected {
     problems: [:unreadable(5, _)],
+  }
+}
+
+test "reserved rows may overlap, but have to be in range" {
+  expect load("{declarations}reserved 32-255\nreserved 40\nreserved 40").rows.is_empty()
+  expect load("{declarations}reserved 250-300\n251 0 1 level-low\nreserved 31") fails Rejected {
+    problems: [
+      :refused(4, :out_of_range(:line, 256, _)),
+      :reserved(5, 251, 4),
+      :refused(6, :out_of_range(:line, 31, _)),
+    ],
   }
 }

@@ -55,7 +55,7 @@ test "each bad route is reported with its row" with scenarios {
       "row 11: core `one` isn't a number from 0 to 4294967295",
       "row 12: trigger `\\x1bedge` isn't one of edge-rising, edge-falling, level-high, level-low",
       "row 13: expected `LINE CORE PRIORITY TRIGGER`, "
-        + "or `lines`, `cores` or `priorities` and `LOW-HIGH`",
+        + "or `lines`, `cores` or `priorities` and `LOW-HIGH`, or `reserved LINE`",
       "the table was rejected, and nothing was packed",
     ])
     expect Firmware.feed never called
@@ -264,5 +264,12 @@ test "a span's lines are checked before its core" with scenarios {
   with_table(header + "250-4294967295 9 3 edge-rising\n", () => {
     expect run_command("board.irq")
       == rejected(["row 4: line 256 is outside the declared range 32-255"])
+  })
+}
+
+test "a reserved line is blamed on the row that routes it, before a repeated one" with scenarios {
+  rows = "50 0 1 level-low\n44-60 1 3 edge-rising\nreserved 55-70\nreserved 52-56\nreserved 52\n"
+  with_table(header + rows, () => {
+    expect run_command("board.irq --list") == rejected(["row 5: line 52 is reserved in row 7"])
   })
 }

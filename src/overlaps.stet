@@ -50,3 +50,26 @@ pub fn with_earlier(ranges: [Range]) -> Map<Int, Overlap> {
 
   found
 }
+
+// Has an overlap under the index of each range that shares a line with any of the others.
+pub fn with_others(ranges: [Range], others: [Range]) -> Map<Int, Overlap> {
+  var found = Map<Int, Overlap>(), reached = Reached {}, next = 0
+  if others.is_empty() { return found }
+
+  ahead = by_start(others)
+  for entry in by_start(ranges) {
+    Range { low, high } = entry.range
+    while next < ahead.size and ahead[next].range.low <= low {
+      reached.add(ahead[next])
+      next += 1
+    }
+
+    if reached.first_at(low) is some(other) {
+      found[entry.index] = Overlap { line: low, first: other.index }
+    } else if ahead.get(next) is some(other) and other.range.low <= high {
+      found[entry.index] = Overlap { line: other.range.low, first: other.index }
+    }
+  }
+
+  found
+}

@@ -27,3 +27,13 @@ test "the widest ranges can overlap at the last line" {
   expect with_earlier([Range { low: top, high: top }, Range { low: 0, high: top }])
     == Map.of_pairs([(1, Overlap { line: top, first: 0 })])
 }
+
+test "a range's overlap is its lowest line that any of the others has" (
+  ends: List<(Few, Few)>,
+  other_ends: List<(Few, Few)>,
+) {
+  ranges = ranges_of(ends)
+  others = ranges_of(other_ends)
+  found = with_others(ranges, others)
+  for index, range in ranges { expect found.get(index) == model_overlap(range, others) }
+}

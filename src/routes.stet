@@ -58,6 +58,8 @@ pub fn Ranges.range(self, field: Field) -> Range {
   }
 }
 
+pub fn Range.single(number: u32) -> Range { Range { low: number, high: number } }
+
 pub fn Range.has(self, number: u32) -> Bool { @low <= number <= @high }
 
 pub fn Range.size(self) -> Int { Int(@high) - Int(@low) + 1 }

@@ -1,11 +1,17 @@
-// Reads one row of a table's text. A row is blank, a declaration, a route or a span:
+// Reads one row of a table's text. A row is blank, or one of these:
 //
 //   cores 0-3             # a declaration
 //   0x20 1 5 level-high   # line, core, priority, trigger
 //   40-47 1 3 level-low   # a span, which routes each of its lines
+//   reserved 50-59        # a line or a span that must have no route
 import ./routes { Field, Range, Route, Settings, Trigger }
 
-pub type Statement = blank | declaration(Field, Range) | route(Route) | span(Range, Settings)
+pub type Statement =
+  | blank
+  | declaration(Field, Range)
+  | route(Route)
+  | span(Range, Settings)
+  | reserved(Range)
 
 // Some editors start a new line at one of these, so a comment could swallow the route after it.
 pub table LineBreak   | text: Str  | code_point: Str {
@@ -33,6 +39,11 @@ pub spec fn meaning(row: [u8]) -> Statement? {
   if row.cut('#').1 is some(comment) and looks_broken(comment) { return none }
   words = row.cut('#').0.word_list()
   if words.size == 0 { return :blank }
+  if words.size == 2 and words[0] == "reserved" {
+    if number_meant(words[1]) is some(line) { return :reserved(Range { low: line, high: line }) }
+    return :reserved(try range_meant(words[1]))
+  }
+
   if words.size == 2 {
     return :declaration(try field_meant(words[0]), try range_meant(words[1]))
   }
@@ -99,6 +110,9 @@ pub fn parse_row(text: Str) -> Statement fails Mistake {
 
   match content.words().list() {
     [] => :blank
+    ["reserved", lines] => :reserved(
+      if parse_number(lines) is some(line) { Range.single(line) } else { parse_span(lines) }
+    )
     [plural, word] => {
       field = Field.all.first_where(known => known.plural == plural) else fail Mistake.bad_shape
       :declaration(field, parse_range(word) else fail Mistake.bad_range(field, word))

@@ -64,3 +64,11 @@ test "a span is spelled like a declared range" {
   word = each("47-40", "40-", "40-41-42", "40-4294967296")
   expect parse_row("{word} 1 3 level-high") fails Mistake.bad_range(:line, word)
 }
+
+test "a line or a span can be reserved" {
+  expect parse_row("reserved 0x32") == :reserved(Range { low: 50, high: 50 })
+  expect parse_row("reserved 50-59") == :reserved(Range { low: 50, high: 59 })
+  expect parse_row("reserved 59-50") fails Mistake.bad_range(:line, "59-50")
+  expect parse_row("reserved all") fails Mistake.bad_number(:line, "all")
+  expect parse_row(each("reserved", "reserved 50 51")) fails Mistake.bad_shape
+}

@@ -9,6 +9,9 @@ spec fn Draft.is_reading_of(self, lines: [Str], count: Int) -> Bool {
     })
     and has_problems(lines, @problems)
     and (every block in @blocks { block.row <= count and block_in(lines, block.row) == block })
+    and (every reservation in @reservations {
+      statement_in(lines, reservation.row) == some(:reserved(reservation.lines))
+    })
     and @span_routes == lines[..count].sum(line => span_size(line))
     and (every field, first in @declarations {
       1 <= first.row <= count
@@ -24,6 +27,7 @@ spec fn Draft.has_read(self, lines: [Str], number: Int) -> Bool {
     some(:declaration(field, _)) =>
       @declarations.get(field) is some(first) and (first.row == number or not @problems.is_empty())
     some(:route(_) | :span(_, _)) => any block in @blocks { block.row == number }
+    some(:reserved(_)) => any reservation in @reservations { reservation.row == number }
   }
 }
 
