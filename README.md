@@ -31,9 +31,10 @@ Rows end with LF or CR LF, and a comment can't hold any other kind of line break
 |-|-|
 | `40-47 1 3 edge-rising` | A *span* routes each of its lines. It's spelled like a declared range, so `40-40` is allowed and `47-40` isn't |
 | `reserved 50` or `reserved 50-59` | Names lines that must have no route. Such rows may overlap each other |
+| `default 0 7 level-high` | Routes every declared line that no row lists or reserves. Without it, those lines stay unrouted |
 
-The blob has the rows in written order, with each span ascending. Spans may give 1,000,000 routes in all. Single rows
-are unlimited.
+The blob has the rows in written order, with each span ascending, and then the default's routes, ascending. Spans and
+the default may give 1,000,000 routes in all. Single rows are unlimited.
 
 | Exit code | Meaning | For example |
 |-|-|-|

@@ -6,13 +6,14 @@ import ./routes { Field, Range, Ranges, Route, Settings }
 import ./routing { Refusal, Row, Table }
 import ./syntax { Mistake, Statement, meaning }
 
-// This limit is on the routes that spans give. Rows of one line aren't counted.
+// This limit is on the routes that spans and the default give. Single rows aren't counted.
 pub const max_bulk_routes = 1_000_000
 
 pub type Problem =
   | unreadable(row: Int, Mistake)
   | declared_twice(row: Int, Field, first_row: Int)
   | undeclared(Field)
+  | second_default(row: Int, first_row: Int)
   | refused(row: Int, Refusal)
   | reserved(row: Int, line: u32, reserving_row: Int)
   | too_many_routes
@@ -21,6 +22,7 @@ pub fn Problem.row(self) -> Int? {
   match self {
     :unreadable(row, _) | :declared_twice(row, _, _) | :refused(row, _) | :reserved(row, _, _) =>
       row
+    :second_default(row, _) => row
     :undeclared(_) | :too_many_routes => none
   }
 }
@@ -30,10 +32,11 @@ pub data Rejected { problems: List<Problem> }
 
 data Declaration { row: Int, range: Range }
 
-// The lines that a row routes.
+// Lines that a row routes. The default has a block for each gap that the other rows leave.
 data Block { row: Int, lines: Range, settings: Settings }
 
 data Reservation { row: Int, lines: Range }
+data Default { row: Int, settings: Settings }
 
 // What the text says, before its routes are checked.
 type Draft {
@@ -41,18 +44,19 @@ type Draft {
   blocks: List<Block> = [],
   span_routes: Int = 0,
   reservations: List<Reservation> = [],
+  default: Default? = none,
   problems: List<Problem> = [],
 }
 
 // The table has the routes and ranges that are written in these lines of a file, and no others.
 pub spec fn is_table_of(lines: [Str], source: Table) -> Bool {
-  (every index, line in lines { is_in_table(line, index + 1, source) })
-    and (every _, row in source.rows { is_written(lines, row) })
+  (every number in 1..=lines.size { is_in_table(lines, number, source) })
+    and (every _, row in source.rows { is_written(lines, row) or is_defaulted(lines, row) })
     and (every field: Field { is_declared(lines, field, source.ranges.range(field)) })
 }
 
-spec fn is_in_table(line: [u8], number: Int, source: Table) -> Bool {
-  match meaning(line) {
+spec fn is_in_table(lines: [Str], number: Int, source: Table) -> Bool {
+  match statement_in(lines, number) {
     none => false
     some(:blank) => true
     some(:declaration(field, range)) => source.ranges.range(field) == range
@@ -63,6 +67,13 @@ spec fn is_in_table(line: [u8], number: Int, source: Table) -> Bool {
     some(:reserved(range)) => source.ranges.lines.has(range.low)
       and source.ranges.lines.has(range.high)
       and every at, _ in source.rows { not range.has(at) }
+    some(:default(settings)) => source.ranges.cores.has(settings.core)
+      and source.ranges.priorities.has(settings.priority)
+      and every at: u32 {
+        if source.ranges.lines.has(at) and is_left(lines, at) {
+          has_route(source, number, settings.route(at))
+        }
+      }
   }
 }
 
@@ -91,6 +102,21 @@ spec fn is_written(lines: [Str], row: Row) -> Bool {
   route_in(lines, row.number, row.route.line) == row.route
 }
 
+// No row lists or reserves this line.
+spec fn is_left(lines: [Str], line: u32) -> Bool {
+  every row in 1..=lines.size {
+    route_in(lines, row, line) is none and not reserves(lines, row, line)
+  }
+}
+
+spec fn is_default(lines: [Str], row: Int) -> Bool { statement_in(lines, row) is some(:default(_)) }
+
+spec fn is_defaulted(lines: [Str], row: Row) -> Bool {
+  statement_in(lines, row.number) is some(:default(settings))
+    and row.route == settings.route(row.route.line)
+    and is_left(lines, row.route.line)
+}
+
 spec fn declares(lines: [Str], row: Int, field: Field) -> Bool {
   1 <= row <= lines.size
     and meaning(lines[row - 1]) is some(:declaration(declared, _))
@@ -101,22 +127,27 @@ spec fn is_declared(lines: [Str], field: Field, range: Range) -> Bool {
   any line in lines { meaning(line) == some(:declaration(field, range)) }
 }
 
-spec fn is_in_order(rows: [Row]) -> Bool {
+spec fn is_in_order(lines: [Str], rows: [Row]) -> Bool {
   every later in 0..rows.size {
-    every earlier in 0..later { comes_before(rows[earlier], rows[later]) }
+    every earlier in 0..later { comes_before(lines, rows[earlier], rows[later]) }
   }
 }
 
-spec fn comes_before(one: Row, other: Row) -> Bool {
-  if one.number == other.number {
-    one.route.line < other.route.line
-  } else {
-    one.number < other.number
-  }
+spec fn comes_before(lines: [Str], one: Row, other: Row) -> Bool {
+  if one.number == other.number { return one.route.line < other.route.line }
+  not is_default(lines, one.number)
+    and (one.number < other.number or is_default(lines, other.number))
 }
 
 spec fn span_size(line: [u8]) -> Int {
   if meaning(line) is some(:span(range, _)) { range.high - range.low + 1 } else { 0 }
+}
+
+// How many routes the spans and the default give.
+spec fn bulk_routes(lines: [Str], declared: Range) -> Int {
+  has_default = any row in 1..=lines.size { is_default(lines, row) }
+  left = range_list(declared.low, declared.high + 1).count(line => is_left(lines, u32(line)))
+  lines.sum(line => span_size(line)) + if has_default { left } else { 0 }
 }
 
 spec fn mentions(lines: [Str], row: Int, field: Field, number: u32) -> Bool {
@@ -128,6 +159,7 @@ spec fn mentions(lines: [Str], row: Int, field: Field, number: u32) -> Bool {
       settings.route(0).number(field) == number
     }
     some(:reserved(range)) => field is :line and range.has(number)
+    some(:default(settings)) => field is not :line and settings.route(0).number(field) == number
     else => false
   }
 }
@@ -138,6 +170,8 @@ spec fn has_problem(lines: [Str], problem: Problem) -> Bool {
     :unreadable(row, _) => 1 <= row <= lines.size and meaning(lines[row - 1]) is none
     :declared_twice(row, field, first) =>
       first < row and declares(lines, first, field) and declares(lines, row, field)
+    :second_default(row, first) =>
+      first < row and is_default(lines, first) and is_default(lines, row)
     :undeclared(field) => every row in 1..=lines.size { not declares(lines, row, field) }
     :refused(row, :listed_twice(first)) => is_written(lines, first)
       and first.number < row
@@ -147,7 +181,9 @@ spec fn has_problem(lines: [Str], problem: Problem) -> Bool {
       and not (range.low <= number <= range.high)
     :reserved(row, line, reserving) =>
       route_in(lines, row, line) is not none and reserves(lines, reserving, line)
-    :too_many_routes => lines.sum(line => span_size(line)) > 1_000_000
+    :too_many_routes => any declared: Range {
+      is_declared(lines, :line, declared) and bulk_routes(lines, declared) > 1_000_000
+    }
   }
 }
 
@@ -158,8 +194,9 @@ spec fn has_problems(lines: [Str], problems: [Problem]) -> Bool {
 pub fn load(text: Str) -> Table fails Rejected {
   claim if succeeds { is_table_of(text.lines(), result) }
 
-  // The routes are in the order that they were written, and each span's are ascending.
-  claim if succeeds { is_in_order(result.rows.values()) }
+  // The routes are in the order that they were written, but for the default's, which come last.
+  // A row's routes are ascending.
+  claim if succeeds { is_in_order(text.lines(), result.rows.values()) }
 
   // A good table is never rejected, and a good row is never blamed.
   claim if fails Rejected { problems } {
@@ -176,11 +213,14 @@ pub fn load(text: Str) -> Table fails Rejected {
   problems = draft.problems
     + block_problems(draft.blocks, draft.reservations, ranges)
     + reservation_problems(draft.reservations, ranges)
+    + default_problems(draft.default, ranges)
   if not problems.is_empty() { fail rejection(problems) }
 
-  // Nothing has looked at a span's lines one by one yet, and from here on there's a limit to them.
-  if draft.span_routes > max_bulk_routes { fail rejection([:too_many_routes]) }
-  expand(draft.blocks, ranges)
+  // Up to the limit's test, no step may take longer for a wider range.
+  defaulted = draft.default_blocks(ranges.lines)
+  bulk_count = draft.span_routes + defaulted.sum(block => block.lines.size())
+  if bulk_count > max_bulk_routes { fail rejection([:too_many_routes]) }
+  expand(draft.blocks + defaulted, ranges)
 }
 
 // Each bad block has one problem, which is the first that applies.
@@ -209,6 +249,11 @@ fn reservation_problems(reservations: [Reservation], ranges: Ranges) -> List<Pro
   )
 }
 
+fn default_problems(default: Default?, ranges: Ranges) -> List<Problem> {
+  Default { row, settings } = default else return []
+  [:refused(row, settings_refusal(settings, ranges) else return [])]
+}
+
 fn lines_refusal(lines: Range, ranges: Ranges) -> Refusal? {
   :out_of_range(:line, try lines.lowest_outside(ranges.lines), ranges.lines)
 }
@@ -221,6 +266,12 @@ fn settings_refusal(settings: Settings, ranges: Ranges) -> Refusal? {
   } else {
     :out_of_range(:priority, priority, ranges.priorities)
   }
+}
+
+fn Draft.default_blocks(self, declared: Range) -> List<Block> {
+  Default { row, settings } = @default else return []
+  taken = @blocks.map(block => block.lines) + @reservations.map(reservation => reservation.lines)
+  overlaps.gaps(declared, taken).map(lines => Block { row, lines, settings })
 }
 
 fn Block.row_for(self, line: u32) -> Row { Row { number: @row, route: @settings.route(line) } }
@@ -266,6 +317,11 @@ fn Draft.read_row(edit self, row: Int, text: Str) {
       @span_routes += lines.size()
     }
     :reserved(lines) => @reservations.push(Reservation { row, lines })
+    :default(settings) => if @default is some(first) {
+      @problems.push(:second_default(row, first.row))
+    } else {
+      @default = Default { row, settings }
+    }
     :declaration(field, range) => if @declarations.get(field) is some(first) {
       @problems.push(:declared_twice(row, field, first.row))
     } else {

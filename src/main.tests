@@ -55,7 +55,8 @@ test "each bad route is reported with its row" with scenarios {
       "row 11: core `one` isn't a number from 0 to 4294967295",
       "row 12: trigger `\\x1bedge` isn't one of edge-rising, edge-falling, level-high, level-low",
       "row 13: expected `LINE CORE PRIORITY TRIGGER`, "
-        + "or `lines`, `cores` or `priorities` and `LOW-HIGH`, or `reserved LINE`",
+        + "or `lines`, `cores` or `priorities` and `LOW-HIGH`, "
+        + "or `reserved LINE`, or `default CORE PRIORITY TRIGGER`",
       "the table was rejected, and nothing was packed",
     ])
     expect Firmware.feed never called
@@ -271,5 +272,106 @@ test "a reserved line is blamed on the row that routes it, before a repeated one
   rows = "50 0 1 level-low\n44-60 1 3 edge-rising\nreserved 55-70\nreserved 52-56\nreserved 52\n"
   with_table(header + rows, () => {
     expect run_command("board.irq --list") == rejected(["row 5: line 52 is reserved in row 7"])
+  })
+}
+
+test "spans come in written order, and then the default's routes" with scenarios {
+  text = """
+    default 0 7 level-high
+    priorities 1-7
+    cores 0-3
+    lines 0x20-0x29
+    0x26-0x28 1 3 edge-rising # DMA
+    reserved 35-36
+    33-33 2 1 level-low
+    reserved 36
+
+    """
+  listed = """
+    lines 32-41
+    cores 0-3
+    priorities 1-7
+    38 1 3 edge-rising # row 5
+    39 1 3 edge-rising # row 5
+    40 1 3 edge-rising # row 5
+    33 2 1 level-low # row 7
+    32 0 7 level-high # row 1
+    34 0 7 level-high # row 1
+    37 0 7 level-high # row 1
+    41 0 7 level-high # row 1
+
+    """
+  with_table(text, () => {
+    expect run_command("board.irq --list --out board.bin") == CommandResult {
+      stdout: listed,
+      stderr: "ok: 8 routes packed into 28 bytes and decoded exactly\n",
+    }
+
+    expect read_file_bytes("board.bin") == packing.pack(loading.load(listed))
+  })
+}
+
+test "the default steps over billions of reserved lines" with scenarios {
+  text = """
+    lines 0-0xffffffff
+    cores 0-1
+    priorities 0-1
+    reserved 2-4294967292
+    0xfffffffe-0xffffffff 1 1 edge-falling
+    default 0 0 level-low
+
+    """
+  listed = """
+    lines 0-4294967295
+    cores 0-1
+    priorities 0-1
+    4294967294 1 1 edge-falling # row 5
+    4294967295 1 1 edge-falling # row 5
+    0 0 0 level-low # row 6
+    1 0 0 level-low # row 6
+    4294967293 0 0 level-low # row 6
+
+    """
+  with_table(text, () => {
+    expect run_command("board.irq --list") == CommandResult {
+      stdout: listed,
+      stderr: "ok: 5 routes packed into 38 bytes and decoded exactly\n",
+    }
+  })
+}
+
+test "a default is checked even if no line is left, and there's only one" with scenarios {
+  rows =
+    "32-255 1 3 edge-rising\ndefault 0 8 level-high\ndefault 9 1 level-low\ndefault 0 1 level-low"
+  with_table(header + rows, () => {
+    expect run_command("board.irq") == rejected([
+      "row 5: priority 8 is outside the declared range 1-7",
+      "row 6: the default is already given in row 5",
+      "row 7: the default is already given in row 5",
+    ])
+  })
+}
+
+test "spans and the default share the limit" with scenarios {
+  ranges = "lines 0-1000002\ncores 0-3\npriorities 1-7\n"
+  rows = "0-9 1 3 edge-rising\n10 2 1 level-low\nreserved 11\ndefault 0 7 level-high\n"
+  with_table(ranges + rows, () => {
+    expect run_command("board.irq --list")
+      == rejected(["too many routes: spans and the default may give 1,000,000 in all"])
+  })
+}
+
+test "a mismatch names the span's or the default's row, and the one route" with scenarios {
+  for answer in [route(33, 1, 3), route(34, 2, 3), route(32, 0, 7), route(35, 0, 6)] {
+    Firmware.route.answer_next(answer)
+  }
+
+  rows = "default 0 7 level-high\n33-34 1 3 level-high\nreserved 36-255"
+  with_table(header + rows, () => {
+    expect run_command("board.irq") == complaints(3, [
+      "row 5: wrote `34 1 3 level-high`, but the decoder returned `34 2 3 level-high`",
+      "row 4: wrote `35 0 7 level-high`, but the decoder returned `35 0 6 level-high`",
+      "the decoded routes don't match the table",
+    ])
   })
 }

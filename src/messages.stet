@@ -9,12 +9,7 @@ import ./syntax { Mistake }
 pub spec fn names_row(message: [u8], number: Int) -> Bool { message.starts_with("row {number}: ") }
 
 pub fn describe_problem(problem: Problem) -> Text {
-  claim if problem is :unreadable(row, _)
-      | :refused(row, _)
-      | :declared_twice(row, _, _)
-      | :reserved(row, _, _) {
-    names_row(result, row)
-  }
+  claim if problem.row() is some(row) { names_row(result, row) }
 
   match problem {
     :unreadable(row, mistake) => "row {row}: {describe_mistake(mistake)}"
@@ -23,8 +18,10 @@ pub fn describe_problem(problem: Problem) -> Text {
       "row {row}: line {line} is reserved in row {reserving_row}"
     :declared_twice(row, field, first_row) =>
       "row {row}: the range of {field.plural} is already declared in row {first_row}"
+    :second_default(row, first_row) => "row {row}: the default is already given in row {first_row}"
     :undeclared(field) => "a row `{field.plural} LOW-HIGH` has to declare the {field.plural}"
-    :too_many_routes => "too many routes: spans may give {max_bulk_routes.with_commas()} in all"
+    :too_many_routes =>
+      "too many routes: spans and the default may give {max_bulk_routes.with_commas()} in all"
   }
 }
 
@@ -37,7 +34,7 @@ fn describe_mistake(mistake: Mistake) -> Text {
       "the comment holds {found.code_point}, which some editors show as a line break"
     :bad_shape =>
       "expected `LINE CORE PRIORITY TRIGGER`, or `lines`, `cores` or `priorities` and `LOW-HIGH`"
-        + ", or `reserved LINE`"
+        + ", or `reserved LINE`, or `default CORE PRIORITY TRIGGER`"
     :bad_number(field, word) => "{field.name} `{word}` isn't a number {numbers}"
     :bad_range(field, word) =>
       "{field.plural} `{word}` isn't LOW-HIGH, with numbers {numbers} and the lower first"

@@ -1,5 +1,5 @@
-// Finds where ranges of lines overlap. It sweeps over them from the lowest line up, so the time
-// depends on how many there are, and not on how wide they are.
+// Finds where ranges of lines overlap, and what they leave out. It sweeps over them from the lowest
+// line up, so the time depends on how many there are, and not on how wide they are.
 import ./routes { Range }
 
 // The lowest line that a range shares, and the index of the first range that it shares it with.
@@ -71,5 +71,18 @@ pub fn with_others(ranges: [Range], others: [Range]) -> Map<Int, Overlap> {
     }
   }
 
+  found
+}
+
+// Returns the parts of `whole` that none of the ranges has, in ascending order.
+pub fn gaps(whole: Range, ranges: [Range]) -> List<Range> {
+  var found = List<Range>(), next = Int(whole.low)
+  for entry in by_start(ranges) {
+    last = min(Int(entry.range.low) - 1, Int(whole.high))
+    if next <= last { found.push(Range { low: u32(next), high: u32(last) }) }
+    next = max(next, Int(entry.range.high) + 1)
+  }
+
+  if next <= whole.high { found.push(Range { low: u32(next), high: whole.high }) }
   found
 }

@@ -5,6 +5,8 @@ fn ranges_of(ends: [(Few, Few)]) -> List<Range> {
   ends.map(((one, other)) => Range { low: min(one, other), high: max(one, other) })
 }
 
+fn lines_of(range: Range) -> List<u32> { List.filled_by(range.size(), at => range.low + u32(at)) }
+
 // Tries each line in turn.
 fn model_overlap(range: Range, others: [Range]) -> Overlap? {
   for line in range.low..=range.high {
@@ -36,4 +38,14 @@ test "a range's overlap is its lowest line that any of the others has" (
   others = ranges_of(other_ends)
   found = with_others(ranges, others)
   for index, range in ranges { expect found.get(index) == model_overlap(range, others) }
+}
+
+test "the gaps have each line that's left, in order" (
+  whole_ends: (Few, Few),
+  ends: List<(Few, Few)>,
+) {
+  whole = ranges_of([whole_ends])[0]
+  ranges = ranges_of(ends)
+  expect gaps(whole, ranges).flat_map(lines_of)
+    == lines_of(whole).filter(line => not ranges.any(range => range.has(line)))
 }

@@ -4,6 +4,7 @@
 //   0x20 1 5 level-high   # line, core, priority, trigger
 //   40-47 1 3 level-low   # a span, which routes each of its lines
 //   reserved 50-59        # a line or a span that must have no route
+//   default 0 7 level-low # the route of every line that no row lists or reserves
 import ./routes { Field, Range, Route, Settings, Trigger }
 
 pub type Statement =
@@ -12,6 +13,7 @@ pub type Statement =
   | route(Route)
   | span(Range, Settings)
   | reserved(Range)
+  | default(Settings)
 
 // Some editors start a new line at one of these, so a comment could swallow the route after it.
 pub table LineBreak   | text: Str  | code_point: Str {
@@ -52,6 +54,7 @@ pub spec fn meaning(row: [u8]) -> Statement? {
   core = try number_meant(words[1])
   priority = try number_meant(words[2])
   trigger = try trigger_meant(words[3])
+  if words[0] == "default" { return :default(Settings { core, priority, trigger }) }
   if number_meant(words[0]) is some(line) { return :route(Route { line, core, priority, trigger }) }
   :span(try range_meant(words[0]), Settings { core, priority, trigger })
 }
@@ -117,6 +120,7 @@ pub fn parse_row(text: Str) -> Statement fails Mistake {
       field = Field.all.first_where(known => known.plural == plural) else fail Mistake.bad_shape
       :declaration(field, parse_range(word) else fail Mistake.bad_range(field, word))
     }
+    ["default", core, priority, trigger] => :default(parse_settings(core, priority, trigger))
     [lines, core, priority, trigger] => if parse_number(lines) is some(line) {
       :route(parse_settings(core, priority, trigger).route(line))
     } else {

@@ -72,3 +72,9 @@ test "a line or a span can be reserved" {
   expect parse_row("reserved all") fails Mistake.bad_number(:line, "all")
   expect parse_row(each("reserved", "reserved 50 51")) fails Mistake.bad_shape
 }
+
+test "a default is a route without a line" {
+  expect parse_row("default 0 7 level-high") == :default(route(0, 0, 7).settings())
+  expect parse_row("default x 7 level-high") fails Mistake.bad_number(:core, "x")
+  expect parse_row(each("default", "default 0", "default 0 7")) fails Mistake.bad_shape
+}

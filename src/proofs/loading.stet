@@ -12,6 +12,9 @@ spec fn Draft.is_reading_of(self, lines: [Str], count: Int) -> Bool {
     and (every reservation in @reservations {
       statement_in(lines, reservation.row) == some(:reserved(reservation.lines))
     })
+    and (if @default is some(first) {
+      first.row <= count and statement_in(lines, first.row) == some(:default(first.settings))
+    })
     and @span_routes == lines[..count].sum(line => span_size(line))
     and (every field, first in @declarations {
       1 <= first.row <= count
@@ -28,6 +31,8 @@ spec fn Draft.has_read(self, lines: [Str], number: Int) -> Bool {
       @declarations.get(field) is some(first) and (first.row == number or not @problems.is_empty())
     some(:route(_) | :span(_, _)) => any block in @blocks { block.row == number }
     some(:reserved(_)) => any reservation in @reservations { reservation.row == number }
+    some(:default(_)) =>
+      @default is some(first) and (first.row == number or not @problems.is_empty())
   }
 }
 
