@@ -1,4 +1,5 @@
 import unicode
+import ./messages
 import ./routes { Route, Trigger }
 import ./samples { board, route }
 
@@ -91,57 +92,6 @@ test "a line that's listed again is reported, even if its first row is out of ra
   }
 }
 
-// A row of any kind. There are few lines, so that they often repeat.
-type Tiny = u32 where it <= 3
-type AnyRow = comment | nonsense | declares(Field, high: Tiny) | routes([Tiny; 3])
-
-fn AnyRow.spelled(self) -> Text {
-  match self {
-    :comment => "# 0 0 0 level-low"
-    :nonsense => "0 0 level-low"
-    :declares(field, high) => "{field.plural} 0-{high}"
-    :routes(numbers) => "{numbers[0]} {numbers[1]} {numbers[2]} level-low"
-  }
-}
-
-// Returns the numbers of the rows that are at fault, with none for each range that isn't declared.
-fn model_faults(rows: [AnyRow]) -> List<Int?> {
-  var highs: [Tiny?; 3] = [none; 3]
-  for row in reverse rows {
-    if row is :declares(field, high) { highs[Int(field)] = high }
-  }
-
-  undeclared = highs.count(high => high is none)
-  var faults = List<Int?>()
-  for index, row in rows {
-    is_at_fault = match row {
-      :comment => false
-      :nonsense => true
-      :declares(field, _) =>
-        rows[..index].any(above => above is :declares(other, _) and other == field)
-      :routes(numbers) => undeclared == 0
-        and ([0, 1, 2].any(at => highs[at] is some(high) and numbers[at] > high)
-          or rows[..index].any(above => above is :routes(other) and other[0] == numbers[0]))
-    }
-
-    if is_at_fault { faults.push(index + 1) }
-  }
-
-  faults.grow_by(undeclared, none)
-  faults
-}
-
-fn reported_faults(text: Str) -> List<Int?> {
-  _ = load(text) catch rejected { return rejected.problems.map(problem => problem.row()) }
-  []
-}
-
-test "the rows that are reported are those at fault, once each and in order" (drawn: List<AnyRow>) {
-  ending = each(List<AnyRow>(), Field.all.map(field => AnyRow.declares(field, 2)))
-  rows = drawn + ending
-  expect reported_faults(rows.map(row => row.spelled()).join("\n")) == model_faults(rows)
-}
-
 test "a span routes each of its lines, where it's written" {
   expect load("{declarations}50 0 1 level-high\n40-41 1 3 level-high\n33-33 2 1 level-high").rows
       .values()
@@ -183,4 +133,167 @@ test "reserved rows may overlap, but have to be in range" {
       :refused(6, :out_of_range(:line, 31, _)),
     ],
   }
+}
+
+// A row of any kind. There are few lines, so that rows often share them.
+type Tiny = u32 where it <= 3
+type Lines = (Few, Few)
+
+type AnyRow =
+  | comment
+  | nonsense
+  | declares(Field, low: Bool, high: Few)
+  | routes(Few, core: Tiny, priority: Tiny)
+  | spans(Lines, core: Tiny, priority: Tiny)
+  | reserves(Lines)
+  | defaults(core: Tiny, priority: Tiny)
+
+fn spelled_span(ends: Lines) -> Text { "{min(ends.0, ends.1)}-{max(ends.0, ends.1)}" }
+
+fn AnyRow.spelled(self) -> Text {
+  match self {
+    :comment => "# 0 0 0 level-low"
+    :nonsense => "0 0 0 low"
+    :declares(field, low, high) => "{field.plural} {spelled_span((if low { 1 } else { 0 }, high))}"
+    :routes(line, core, priority) => "{line} {core} {priority} level-low"
+    :spans(lines, core, priority) => "{spelled_span(lines)} {core} {priority} level-low"
+    :reserves((one, other)) if one == other => "reserved {one}"
+    :reserves(lines) => "reserved {spelled_span(lines)}"
+    :defaults(core, priority) => "default {core} {priority} level-low"
+  }
+}
+
+fn spelled_table(rows: [AnyRow]) -> Text { rows.map(row => row.spelled()).join("\n") }
+
+// The model holds every range as a list of its numbers, and tries each against each row.
+fn numbers_in(ends: Lines) -> List<u32> {
+  List.filled_by(10, n => u32(n)).filter(n => min(ends.0, ends.1) <= n <= max(ends.0, ends.1))
+}
+
+fn AnyRow.numbers(self, field: Field) -> List<u32> {
+  match (self, field) {
+    (:routes(line, _, _), :line) => [line]
+    (:spans(lines, _, _) | :reserves(lines), :line) => numbers_in(lines)
+    (:routes(_, core, _) | :spans(_, core, _) | :defaults(core, _), :core) => [core]
+    (:routes(_, _, level) | :spans(_, _, level) | :defaults(_, level), :priority) => [level]
+    else => []
+  }
+}
+
+fn AnyRow.listed(self) -> List<u32> {
+  if self is :reserves(_) { [] } else { @numbers(:line) }
+}
+
+fn AnyRow.reserved(self) -> List<u32> {
+  if self is :reserves(_) { @numbers(:line) } else { [] }
+}
+
+fn model_declared(rows: [AnyRow], field: Field) -> List<u32> {
+  for row in rows {
+    if row is :declares(declared, low, high) and declared == field {
+      return numbers_in((if low { 1 } else { 0 }, high))
+    }
+  }
+
+  []
+}
+
+fn model_fault(rows: [AnyRow], index: Int) -> Text? {
+  row = rows[index]
+  above = rows[..index]
+  if row is :nonsense {
+    return "trigger `low` isn't one of edge-rising, edge-falling, level-high, level-low"
+  }
+
+  if row is :declares(field, _, _) {
+    first = try above.find_where(other => other is :declares(same, _, _) and same == field)
+    return "the range of {field.plural} is already declared in row {first + 1}"
+  }
+
+  if row is :defaults(_, _) and above.find_where(other => other is :defaults(_, _)) is some(first) {
+    return "the default is already given in row {first + 1}"
+  }
+
+  if Field.all.any(field => model_declared(rows, field).is_empty()) { return none }
+  for field in Field.all {
+    allowed = model_declared(rows, field)
+    for number in row.numbers(field) {
+      if allowed.has(number) { continue }
+      range = "{allowed[0]}-{allowed[allowed.size - 1]}"
+      return "{field.name} {number} is outside the declared range {range}"
+    }
+  }
+
+  for line in row.listed() {
+    first = rows.find_where(other => other.reserved().has(line)) else continue
+    return "line {line} is reserved in row {first + 1}"
+  }
+
+  for line in row.listed() {
+    first = above.find_where(other => other.listed().has(line)) else continue
+    return "line {line} is already listed in row {first + 1}"
+  }
+
+  none
+}
+
+fn model_faults(rows: [AnyRow]) -> List<Text> {
+  var faults = List<Text>()
+  for index in 0..rows.size {
+    if model_fault(rows, index) is some(fault) { faults.push("row {index + 1}: {fault}") }
+  }
+
+  for field in Field.all {
+    if model_declared(rows, field).is_empty() {
+      faults.push("a row `{field.plural} LOW-HIGH` has to declare the {field.plural}")
+    }
+  }
+
+  faults
+}
+
+fn model_rows(rows: [AnyRow]) -> List<Row> {
+  var routed = List<(Int, u32)>()
+  for index, row in rows {
+    for line in row.listed() { routed.push((index, line)) }
+  }
+
+  if rows.find_where(row => row is :defaults(_, _)) is some(index) {
+    for line in model_declared(rows, :line) {
+      if not rows.any(row => row.numbers(:line).has(line)) { routed.push((index, line)) }
+    }
+  }
+
+  routed.map(((index, line)) => Row {
+    number: index + 1,
+    route: route(
+      line,
+      rows[index].numbers(:core)[0],
+      rows[index].numbers(:priority)[0],
+      :level_low,
+    ),
+  })
+}
+
+fn reported_faults(text: Str) -> List<Text> {
+  _ = load(text) catch rejected { return rejected.problems.map(messages.describe_problem) }
+  []
+}
+
+const usual_ranges: List<AnyRow> = [
+  :declares(:line, true, 8),
+  :declares(:core, false, 2),
+  :declares(:priority, false, 2),
+]
+
+test "the rows that are reported are those at fault, once each and in order" (drawn: List<AnyRow>) {
+  rows = each(drawn, drawn + usual_ranges, usual_ranges + drawn)
+  expect reported_faults(spelled_table(rows)) == model_faults(rows)
+}
+
+test "without its bad rows, a table has the model's routes in order" (drawn: List<AnyRow>) {
+  all = each(drawn + usual_ranges, usual_ranges + drawn)
+  rows =
+    List.filled_by(all.size, at => if model_fault(all, at) is none { all[at] } else { :comment })
+  expect load(spelled_table(rows)).rows.values() == model_rows(rows)
 }

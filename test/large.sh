@@ -20,3 +20,23 @@ code=0
 "$PROGRAM" large.irq 2> err || code=$?
 test "$code" -eq 1
 grep -qx 'large.irq: row 200004: line 4294967295 is already listed in row 4' err
+
+# Spans and the default give exactly as many routes as they may, and single rows aren't counted.
+printf '%s\n' 'lines 0-0xffffffff' 'cores 0-3' 'priorities 1-7' 'default 0 7 level-high' \
+  '500000-999999 1 3 edge-rising' '1000000 2 1 level-low' 'reserved 1000001-0xffffffff' > limit.irq
+"$PROGRAM" limit.irq --list --out limit.bin > listed.irq 2> err
+test "$(tail -n 1 err)" = 'ok: 1,000,001 routes packed into 4875020 bytes and decoded exactly'
+test "$(tail -n 1 listed.irq)" = '499999 0 7 level-high # row 4'
+"$PROGRAM" listed.irq --out listed.bin 2> err
+cmp limit.bin listed.bin
+
+# Many wide rows that all overlap are answered without comparing every pair.
+awk 'BEGIN {
+  print "lines 0-0xffffffff\ncores 0-0\npriorities 0-0"
+  for (i = 100000; i > 0; i--) print i "-4000000000 0 0 level-low\nreserved 4000000001-0xffffffff"
+}' > wide.irq
+code=0
+timeout 60 "$PROGRAM" wide.irq 2> err || code=$?
+test "$code" -eq 1
+test "$(grep -c 'is already listed' err)" -eq 99999
+grep -qx 'wide.irq: row 200002: line 2 is already listed in row 200000' err
