@@ -7,8 +7,37 @@ pub data Overlap { line: u32, first: Int }
 
 data Entry { index: Int, range: Range }
 
+spec fn Entry.is_from(self, ranges: [Range]) -> Bool {
+  0 <= @index < ranges.size and ranges[@index] == @range
+}
+
+pub spec fn is_free(ranges: [Range], line: Int) -> Bool {
+  every range in ranges { not (range.low <= line <= range.high) }
+}
+
+pub spec fn are_apart(one: Range, other: Range) -> Bool {
+  one.high < other.low or other.high < one.low
+}
+
+// The range at `index` and the one that the overlap names both have its line.
+pub spec fn Overlap.is_real(self, index: Int, ranges: [Range], others: [Range]) -> Bool {
+  0 <= index < ranges.size
+    and 0 <= @first < others.size
+    and ranges[index].has(@line)
+    and others[@first].has(@line)
+}
+
 // Entries that start at the same line stay in order.
 fn by_start(ranges: [Range]) -> List<Entry> {
+  claim every entry in result { entry.is_from(ranges) }
+  claim every index, range in ranges { result.has(Entry { index, range }) }
+  claim every later in 0..result.size {
+    every earlier in 0..later {
+      result[earlier].range.low <= result[later].range.low
+        and result[earlier].index != result[later].index
+    }
+  }
+
   var entries = List.filled_by(ranges.size, index => Entry { index, range: ranges[index] })
   entries.sort_by_int(entry => Int(entry.range.low))
   entries
@@ -19,11 +48,39 @@ type Reached { entries: Heap<Entry> = Heap() }
 
 fn is_earlier(one: Entry, other: Entry) -> Bool { one.index < other.index }
 
-fn Reached.add(edit self, entry: Entry) { @entries.push(entry, is_earlier) }
+spec fn Reached.has(self, entry: Entry) -> Bool { @entries.items().has(entry) }
+
+fn Reached.add(edit self, entry: Entry) {
+  claim every other: Entry { @has(other) == (other == entry or (old self).has(other)) }
+
+  @entries.push(entry, is_earlier)
+}
 
 // Returns the first entry that goes as far as this line. Later calls can't ask about a lower one.
 fn Reached.first_at(edit self, line: u32) -> Entry? {
+  claim every entry: Entry {
+    if @has(entry) { (old self).has(entry) }
+  }
+
+  claim every entry: Entry {
+    if (old self).has(entry) { @has(entry) or entry.range.high < line }
+  }
+
+  claim if result is some(first) {
+    @has(first) and first.range.high >= line
+  } else {
+    @entries.is_empty()
+  }
+
   while @entries.peek() is some(first) {
+    invariant every entry: Entry {
+      if @has(entry) { (old self).has(entry) }
+    }
+
+    invariant every entry: Entry {
+      if (old self).has(entry) { @has(entry) or entry.range.high < line }
+    }
+
     if first.range.high >= line { return first }
     @entries.pop(is_earlier)
   }
@@ -33,8 +90,21 @@ fn Reached.first_at(edit self, line: u32) -> Entry? {
 
 // Has an overlap under the index of each range that shares a line with one before it.
 pub fn with_earlier(ranges: [Range]) -> Map<Int, Overlap> {
+  claim every index, overlap in result {
+    overlap.first < index and overlap.is_real(index, ranges, ranges)
+  }
+
   var found = Map<Int, Overlap>(), reached = Reached {}
-  for entry in by_start(ranges) {
+  entries = by_start(ranges)
+  for at, entry in entries {
+    invariant every index, overlap in found {
+      overlap.first < index and overlap.is_real(index, ranges, ranges)
+    }
+
+    invariant every other: Entry {
+      if reached.has(other) { entries[..at].has(other) }
+    }
+
     line = entry.range.low
 
     // Of the ranges that hold this line, all but the first have their overlap already.
@@ -51,15 +121,40 @@ pub fn with_earlier(ranges: [Range]) -> Map<Int, Overlap> {
   found
 }
 
+// It holds all the passed entries that go as far as this line, and none that starts after it.
+spec fn Reached.is_sweep_of(self, passed: [Entry], line: Int, ranges: [Range]) -> Bool {
+  (every entry in passed { @has(entry) or entry.range.high < line }) and every entry: Entry {
+    if @has(entry) { entry.is_from(ranges) and entry.range.low <= line }
+  }
+}
+
 // Has an overlap under the index of each range that shares a line with any of the others.
 pub fn with_others(ranges: [Range], others: [Range]) -> Map<Int, Overlap> {
+  claim every index, overlap in result { overlap.is_real(index, ranges, others) }
+  claim every index, range in ranges {
+    result.has(index) or every other in others { are_apart(range, other) }
+  }
+
   var found = Map<Int, Overlap>(), reached = Reached {}, next = 0
   if others.is_empty() { return found }
 
   ahead = by_start(others)
-  for entry in by_start(ranges) {
+  entries = by_start(ranges)
+  spec var swept = 0
+  for at, entry in entries {
+    invariant every index, overlap in found { overlap.is_real(index, ranges, others) }
+    invariant every done in entries[..at] {
+      found.has(done.index) or every other in ahead { are_apart(done.range, other.range) }
+    }
+
+    invariant at == entries.size or swept <= entries[at].range.low
+    invariant 0 <= next <= ahead.size and reached.is_sweep_of(ahead[..next], swept, others)
+
     Range { low, high } = entry.range
+    spec swept = Int(low)
     while next < ahead.size and ahead[next].range.low <= low {
+      invariant 0 <= next <= ahead.size and reached.is_sweep_of(ahead[..next], swept, others)
+
       reached.add(ahead[next])
       next += 1
     }
@@ -74,15 +169,66 @@ pub fn with_others(ranges: [Range], others: [Range]) -> Map<Int, Overlap> {
   found
 }
 
+pub spec fn is_ascending(ranges: [Range]) -> Bool {
+  every later in 0..ranges.size {
+    every earlier in 0..later { ranges[earlier].high < ranges[later].low }
+  }
+}
+
+pub spec fn count_free(ranges: [Range], from: Int, to: Int) -> Int {
+  range_list(from, to).count(line => is_free(ranges, line))
+}
+
+proof fn count_over_free(ranges: [Range], start: Int, from: Int, to: Int) {
+  require start <= from <= to, every line in from..to { is_free(ranges, line) }
+  claim count_free(ranges, start, to) == count_free(ranges, start, from) + to - from
+}
+
+proof fn count_over_taken(ranges: [Range], start: Int, from: Int, to: Int) {
+  require start <= from <= to, every line in from..to { not is_free(ranges, line) }
+  claim count_free(ranges, start, to) == count_free(ranges, start, from)
+}
+
 // Returns the parts of `whole` that none of the ranges has, in ascending order.
 pub fn gaps(whole: Range, ranges: [Range]) -> List<Range> {
+  claim every line: u32 {
+    is_free(result, line) != (whole.has(line) and is_free(ranges, line))
+  }
+
+  claim is_ascending(result)
+  claim result.sum(gap => gap.size()) == count_free(ranges, whole.low, whole.high + 1)
+
   var found = List<Range>(), next = Int(whole.low)
-  for entry in by_start(ranges) {
+  entries = by_start(ranges)
+  for at, entry in entries {
+    invariant whole.low <= next and is_ascending(found)
+    invariant every passed in entries[..at] { passed.range.high < next }
+    invariant every gap in found { gap.high < next }
+    invariant every line: u32 {
+      is_free(found, line) != (whole.has(line) and line < next and is_free(ranges, line))
+    }
+
+    invariant found.sum(gap => gap.size())
+      == count_free(ranges, whole.low, min(next, whole.high + 1))
+
+    prove every line in next..Int(entry.range.low) { is_free(ranges, line) }
+    prove every line in Int(entry.range.low)..=Int(entry.range.high) { not is_free(ranges, line) }
+    spec start = min(next, whole.high + 1)
+    spec middle = max(start, min(entry.range.low, whole.high + 1))
+    proof count_over_free(ranges, whole.low, start, middle)
+    proof count_over_taken(
+      ranges,
+      whole.low,
+      middle,
+      min(max(next, entry.range.high + 1), whole.high + 1),
+    )
     last = min(Int(entry.range.low) - 1, Int(whole.high))
     if next <= last { found.push(Range { low: u32(next), high: u32(last) }) }
     next = max(next, Int(entry.range.high) + 1)
   }
 
+  prove every line in next..=Int(whole.high) { is_free(ranges, line) }
+  proof count_over_free(ranges, whole.low, min(next, whole.high + 1), whole.high + 1)
   if next <= whole.high { found.push(Range { low: u32(next), high: whole.high }) }
   found
 }
