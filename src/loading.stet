@@ -156,10 +156,10 @@ spec fn mentions(lines: [Str], row: Int, field: Field, number: u32) -> Bool {
     some(:span(range, settings)) => if field is :line {
       range.has(number)
     } else {
-      settings.route(0).number(field) == number
+      is_setting(settings, field, number)
     }
     some(:reserved(range)) => field is :line and range.has(number)
-    some(:default(settings)) => field is not :line and settings.route(0).number(field) == number
+    some(:default(settings)) => is_setting(settings, field, number)
     else => false
   }
 }
@@ -198,59 +198,90 @@ pub fn load(text: Str) -> Table fails Rejected {
   // A row's routes are ascending.
   claim if succeeds { is_in_order(text.lines(), result.rows.values()) }
 
+  claim if succeeds { bulk_routes(text.lines(), result.ranges.lines) <= 1_000_000 }
+
   // A good table is never rejected, and a good row is never blamed.
   claim if fails Rejected { problems } {
     not problems.is_empty() and has_problems(text.lines(), problems)
   }
 
   lines = text.lines()
-  var draft = read_rows(lines)
-  for field in Field.all {
-    if not draft.declarations.has(field) { draft.problems.push(:undeclared(field)) }
+  draft = read_rows(lines)
+  ranges = draft.ranges() else {
+    undeclared = Field.all.filter(field => not draft.declarations.has(field))
+    fail rejection(draft.problems + undeclared.map(field => Problem.undeclared(field)))
   }
 
-  ranges = draft.ranges() else fail rejection(draft.problems)
+  prove draft.has_ranges(ranges)
   problems = draft.problems
-    + block_problems(draft.blocks, draft.reservations, ranges)
-    + reservation_problems(draft.reservations, ranges)
-    + default_problems(draft.default, ranges)
+    + draft.block_problems(ranges)
+    + draft.reservation_problems(ranges)
+    + draft.default_problems(ranges)
+  prove every problem in problems { has_problem(lines, problem) } by {
+    if draft.has_fault(ranges, problem) { fault_is_real(lines, draft, ranges, problem) }
+  }
+
   if not problems.is_empty() { fail rejection(problems) }
 
   // Up to the limit's test, no step may take longer for a wider range.
   defaulted = draft.default_blocks(ranges.lines)
   bulk_count = draft.span_routes + defaulted.sum(block => block.lines.size())
+  proof count_is_right(lines, draft, ranges, defaulted)
   if bulk_count > max_bulk_routes { fail rejection([:too_many_routes]) }
-  expand(draft.blocks + defaulted, ranges)
+  spec read = draft
+  spec gaps = defaulted
+  loaded = expand(draft.blocks + defaulted, ranges)
+  proof table_is_right(lines, read, gaps, loaded)
+  proof order_is_right(lines, read, gaps, loaded)
+  loaded
 }
 
 // Each bad block has one problem, which is the first that applies.
-fn block_problems(blocks: [Block], reservations: [Reservation], ranges: Ranges) -> List<Problem> {
-  listed = blocks.map(block => block.lines)
-  reserved = overlaps.with_others(listed, reservations.map(reservation => reservation.lines))
+fn Draft.block_problems(self, ranges: Ranges) -> List<Problem> {
+  claim every problem in result { @has_fault(ranges, problem) }
+  claim if result.is_empty() {
+    every block in @blocks { @avoids_reserved(block) }
+  }
+
+  listed = @blocks.map(block => block.lines)
+  reserved = overlaps.with_others(listed, @reservations.map(reservation => reservation.lines))
   repeated = overlaps.with_earlier(listed)
   var problems = List<Problem>()
-  for index, block in blocks {
+  for index, block in @blocks {
+    invariant every problem in problems { @has_fault(ranges, problem) }
+    invariant if problems.is_empty() {
+      every at in 0..index { not reserved.has(at) }
+    }
+
     outside = lines_refusal(block.lines, ranges) else settings_refusal(block.settings, ranges)
     if outside is some(refusal) {
       problems.push(:refused(block.row, refusal))
     } else if reserved.get(index) is some(overlap) {
-      problems.push(:reserved(block.row, overlap.line, reservations[overlap.first].row))
+      problems.push(:reserved(block.row, overlap.line, @reservations[overlap.first].row))
     } else if repeated.get(index) is some(overlap) {
-      problems.push(:refused(block.row, :listed_twice(blocks[overlap.first].row_for(overlap.line))))
+      problems.push(
+        :refused(block.row, :listed_twice(@blocks[overlap.first].row_for(overlap.line)))
+      )
     }
   }
 
   problems
 }
 
-fn reservation_problems(reservations: [Reservation], ranges: Ranges) -> List<Problem> {
-  reservations.filter_map(
+fn Draft.reservation_problems(self, ranges: Ranges) -> List<Problem> {
+  claim every problem in result { @has_fault(ranges, problem) }
+  claim if result.is_empty() { @reserves_within(ranges.lines) }
+
+  @reservations.filter_map(
     reservation => Problem.refused(reservation.row, try lines_refusal(reservation.lines, ranges))
   )
 }
 
-fn default_problems(default: Default?, ranges: Ranges) -> List<Problem> {
-  Default { row, settings } = default else return []
+fn Draft.default_problems(self, ranges: Ranges) -> List<Problem> {
+  claim every problem in result { @has_fault(ranges, problem) }
+  claim if result.is_empty() { @defaults_within(ranges) }
+
+  Default { row, settings } = @default else return []
   [:refused(row, settings_refusal(settings, ranges) else return [])]
 }
 
@@ -269,6 +300,8 @@ fn settings_refusal(settings: Settings, ranges: Ranges) -> Refusal? {
 }
 
 fn Draft.default_blocks(self, declared: Range) -> List<Block> {
+  claim @leaves(declared, result)
+
   Default { row, settings } = @default else return []
   taken = @blocks.map(block => block.lines) + @reservations.map(reservation => reservation.lines)
   overlaps.gaps(declared, taken).map(lines => Block { row, lines, settings })
@@ -277,9 +310,25 @@ fn Draft.default_blocks(self, declared: Range) -> List<Block> {
 fn Block.row_for(self, line: u32) -> Row { Row { number: @row, route: @settings.route(line) } }
 
 fn expand(blocks: [Block], ranges: Ranges) -> Table {
+  claim result.ranges == ranges and is_expansion(blocks, result)
+
   var expanded = Table.new(ranges)
-  for block in blocks {
+  for index, block in blocks {
+    invariant expanded.ranges == ranges and is_expansion(blocks[..index], expanded)
+
     for line in block.lines.low..=block.lines.high {
+      invariant expanded.ranges == ranges
+      invariant every done in blocks[..index] { has_block(expanded, done, done.lines.high + 1) }
+      invariant has_block(expanded, block, line)
+      invariant every _, row in expanded.rows {
+        (any done in blocks[..index] { done.gives(row) })
+          or (block.gives(row) and row.route.line < line)
+      }
+
+      invariant every last: Int {
+        if are_in_order(last, blocks[..index + 1]) { is_sorted_with(last, expanded.rows.values()) }
+      }
+
       expanded.add(block.row_for(line)) catch _ {
         panic("row {block.row} passed its checks, but is bad")
       }

@@ -9,7 +9,11 @@ import ./syntax { Mistake }
 pub spec fn names_row(message: [u8], number: Int) -> Bool { message.starts_with("row {number}: ") }
 
 pub fn describe_problem(problem: Problem) -> Text {
-  claim if problem.row() is some(row) { names_row(result, row) }
+  claim if problem is :unreadable(row, _) | :refused(row, _) | :declared_twice(row, _, _) {
+    names_row(result, row)
+  }
+
+  claim if problem is :second_default(row, _) | :reserved(row, _, _) { names_row(result, row) }
 
   match problem {
     :unreadable(row, mistake) => "row {row}: {describe_mistake(mistake)}"

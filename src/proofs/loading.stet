@@ -47,3 +47,199 @@ spec fn block_in(lines: [Str], row: Int) -> Block? {
     else => none
   }
 }
+
+spec fn Draft.has_ranges(self, ranges: Ranges) -> Bool {
+  every field: Field { @declarations.get(field)?.range == ranges.range(field) }
+}
+
+spec fn Block.gives(self, row: Row) -> Bool {
+  row.number == @row and @lines.has(row.route.line) and row.route == @settings.route(row.route.line)
+}
+
+spec fn is_setting(settings: Settings, field: Field, number: u32) -> Bool {
+  (field is :core and number == settings.core)
+    or (field is :priority and number == settings.priority)
+}
+
+// `has_problem`, in terms of the draft and not of the text.
+spec fn Draft.has_fault(self, ranges: Ranges, problem: Problem) -> Bool {
+  match problem {
+    :refused(row, :out_of_range(field, number, range)) => range == ranges.range(field)
+      and not range.has(number)
+      and ((any block in @blocks {
+        block.row == row
+          and ((field is :line and block.lines.has(number))
+            or is_setting(block.settings, field, number))
+      })
+        or (any reservation in @reservations {
+          reservation.row == row and field is :line and reservation.lines.has(number)
+        })
+        or (@default is some(default)
+          and default.row == row
+          and is_setting(default.settings, field, number)))
+    :refused(row, :listed_twice(first)) => any index, block in @blocks {
+      block.row == row
+        and block.lines.has(first.route.line)
+        and any at in 0..index { @blocks[at].gives(first) }
+    }
+    :reserved(row, line, reserving) => (any block in @blocks {
+      block.row == row and block.lines.has(line)
+    })
+      and any reservation in @reservations {
+        reservation.row == reserving and reservation.lines.has(line)
+      }
+    else => false
+  }
+}
+
+proof fn fault_is_real(lines: [Str], draft: Draft, ranges: Ranges, problem: Problem) {
+  require draft.is_reading_of(lines, lines.size),
+    draft.has_ranges(ranges),
+    draft.has_fault(ranges, problem)
+  claim has_problem(lines, problem)
+}
+
+spec fn Draft.avoids_reserved(self, block: Block) -> Bool {
+  every reservation in @reservations { overlaps.are_apart(block.lines, reservation.lines) }
+}
+
+spec fn Draft.reserves_within(self, declared: Range) -> Bool {
+  every reservation in @reservations {
+    declared.has(reservation.lines.low) and declared.has(reservation.lines.high)
+  }
+}
+
+spec fn Draft.defaults_within(self, ranges: Ranges) -> Bool {
+  if @default is some(default) {
+    ranges.cores.has(default.settings.core) and ranges.priorities.has(default.settings.priority)
+  }
+}
+
+spec fn Draft.taken(self) -> [Range] {
+  @blocks.map(block => block.lines) + @reservations.map(reservation => reservation.lines)
+}
+
+// These are the default's blocks, which have just the declared lines that aren't taken.
+spec fn Draft.leaves(self, declared: Range, defaulted: [Block]) -> Bool {
+  default = @default else return defaulted.size == 0
+  (every block in defaulted {
+    block.row == default.row and block.settings == default.settings
+  })
+    and (every line: u32 {
+      (any block in defaulted { block.lines.has(line) })
+        == (declared.has(line) and overlaps.is_free(@taken(), line))
+    })
+    and (every later in 0..defaulted.size {
+      every earlier in 0..later { defaulted[earlier].lines.high < defaulted[later].lines.low }
+    })
+    and defaulted.sum(block => block.lines.size())
+      == overlaps.count_free(@taken(), declared.low, declared.high + 1)
+}
+
+proof fn left_is_free(lines: [Str], draft: Draft, line: u32) {
+  require draft.is_reading_of(lines, lines.size)
+  claim is_left(lines, line) == overlaps.is_free(draft.taken(), line)
+
+  prove is_left(lines, line)
+    == ((every block in draft.blocks { not block.lines.has(line) })
+      and every reservation in draft.reservations { not reservation.lines.has(line) })
+}
+
+proof fn count_is_right(lines: [Str], draft: Draft, ranges: Ranges, defaulted: [Block]) {
+  require draft.is_reading_of(lines, lines.size), draft.leaves(ranges.lines, defaulted)
+  claim draft.span_routes + defaulted.sum(block => block.lines.size())
+    == bulk_routes(lines, ranges.lines)
+
+  declared = range_list(ranges.lines.low, ranges.lines.high + 1)
+  prove every line in declared {
+    is_left(lines, u32(line)) == overlaps.is_free(draft.taken(), line)
+  } by {
+    left_is_free(lines, draft, u32(line))
+  }
+
+  prove (draft.default is not none) == any row in 1..=lines.size { is_default(lines, row) }
+}
+
+// The table has the block's routes for the lines below `end`.
+spec fn has_block(source: Table, block: Block, end: Int) -> Bool {
+  every line: u32 {
+    if block.lines.low <= line < end { has_route(source, block.row, block.settings.route(line)) }
+  }
+}
+
+// The table has just these blocks' routes, and keeps their order.
+spec fn is_expansion(blocks: [Block], source: Table) -> Bool {
+  (every block in blocks { has_block(source, block, block.lines.high + 1) })
+    and (every _, row in source.rows {
+      any block in blocks { block.gives(row) }
+    })
+    and every last: Int {
+      if are_in_order(last, blocks) { is_sorted_with(last, source.rows.values()) }
+    }
+}
+
+// The order is by row and then by line, but row `last` comes after all the others.
+spec fn precedes(last: Int, row: Int, line: u32, other_row: Int, other_line: u32) -> Bool {
+  if row == other_row {
+    line < other_line
+  } else {
+    row != last and (row < other_row or other_row == last)
+  }
+}
+
+spec fn are_in_order(last: Int, blocks: [Block]) -> Bool {
+  every later, block in blocks {
+    every earlier in 0..later {
+      precedes(last, blocks[earlier].row, blocks[earlier].lines.high, block.row, block.lines.low)
+    }
+  }
+}
+
+spec fn is_sorted_with(last: Int, rows: [Row]) -> Bool {
+  every later, row in rows {
+    every earlier in 0..later {
+      precedes(last, rows[earlier].number, rows[earlier].route.line, row.number, row.route.line)
+    }
+  }
+}
+
+proof fn table_is_right(lines: [Str], draft: Draft, defaulted: [Block], source: Table) {
+  require draft.is_reading_of(lines, lines.size),
+    draft.problems.is_empty(),
+    draft.has_ranges(source.ranges)
+  require every block in draft.blocks { draft.avoids_reserved(block) }
+  require draft.reserves_within(source.ranges.lines), draft.defaults_within(source.ranges)
+  require draft.leaves(source.ranges.lines, defaulted),
+    is_expansion(draft.blocks + defaulted, source)
+  claim is_table_of(lines, source)
+
+  prove every line: u32 {
+    is_left(lines, line) == overlaps.is_free(draft.taken(), line)
+  } by {
+    left_is_free(lines, draft, line)
+  }
+
+  prove every block in draft.blocks { has_block(source, block, block.lines.high + 1) }
+  prove every block in defaulted { has_block(source, block, block.lines.high + 1) }
+  prove every _, row in source.rows {
+    (any block in draft.blocks { block.gives(row) }) or any block in defaulted { block.gives(row) }
+  }
+
+  prove every _, row in source.rows { is_written(lines, row) or is_defaulted(lines, row) }
+  prove every number in 1..=lines.size { is_in_table(lines, number, source) } by {
+    prove draft.has_read(lines, number)
+    cases statement_in(lines, number) else :blank
+  }
+}
+
+proof fn order_is_right(lines: [Str], draft: Draft, defaulted: [Block], source: Table) {
+  require draft.is_reading_of(lines, lines.size), draft.problems.is_empty()
+  require draft.leaves(source.ranges.lines, defaulted),
+    is_expansion(draft.blocks + defaulted, source)
+  claim is_in_order(lines, source.rows.values())
+
+  last = draft.default?.row else 0
+  prove every block in draft.blocks { block.row != last and not is_default(lines, block.row) }
+  prove are_in_order(last, draft.blocks + defaulted)
+  prove every row in source.rows.values() { is_default(lines, row.number) == (row.number == last) }
+}
