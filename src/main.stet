@@ -6,10 +6,11 @@ import ./comparing { Mismatch, is_exact, is_full_report, names }
 import ./decoder { Decoder, Firmware, Undecoded }
 import ./format
 import ./listing
-import ./loading { Problem, is_table_of }
+import ./loading { Problem }
 import ./messages
 import ./packing
 import ./routing { Table }
+import ./written { is_table_of }
 
 // Packs an interrupt routing table, and checks that the firmware's decoder recovers every route.
 data Options {

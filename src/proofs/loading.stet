@@ -56,11 +56,6 @@ spec fn Block.gives(self, row: Row) -> Bool {
   row.number == @row and @lines.has(row.route.line) and row.route == @settings.route(row.route.line)
 }
 
-spec fn is_setting(settings: Settings, field: Field, number: u32) -> Bool {
-  (field is :core and number == settings.core)
-    or (field is :priority and number == settings.priority)
-}
-
 // `has_problem`, in terms of the draft and not of the text.
 spec fn Draft.has_fault(self, ranges: Ranges, problem: Problem) -> Bool {
   match problem {
