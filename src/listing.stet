@@ -1,21 +1,34 @@
 // Spells a table out for --list, as a table that has a row for each route.
-import io
-import ./routes { Field, Ranges }
-import ./routing { Row, Table }
+part proofs/listing
 
-// The three declarations, and then every route in the blob's order.
-pub spec fn text_of(source: Table) -> [u8] {
-  declarations(source.ranges).bytes + source.rows.values().flat_map(row => listed(row).bytes)
+import io
+import ./routes { Field, Range, Ranges }
+import ./routing { Row, Table }
+import ./syntax { looks_broken, meaning, number_meant, range_meant, trigger_meant }
+
+// Read as a table, the text is the three declarations, and then every route in the blob's order.
+pub spec fn is_list_of(text: [u8], source: Table) -> Bool {
+  lines = text.line_list()
+  lines.size == 3 + source.rows.size
+    and meaning(lines[0]) == some(:declaration(:line, source.ranges.lines))
+    and meaning(lines[1]) == some(:declaration(:core, source.ranges.cores))
+    and meaning(lines[2]) == some(:declaration(:priority, source.ranges.priorities))
+    and every index, row in source.rows.values() {
+      meaning(lines[3 + index]) == some(:route(row.route))
+    }
 }
 
 pub fn print(source: Table) fails io.Error {
-  claim if succeeds { io.printed() == text_of(source) }
+  claim if succeeds { io.printed() is some(text) and is_list_of(text, source) }
 
   rows = source.rows.values()
   io.with_stdout(add => {
     add(declarations(source.ranges))
     for row in rows { add(listed(row)) }
   })
+
+  prove io.printed() == text_of(source)
+  proof list_reads_back(source)
 }
 
 fn declarations(ranges: Ranges) -> Text {
@@ -23,8 +36,14 @@ fn declarations(ranges: Ranges) -> Text {
 }
 
 fn declaration(ranges: Ranges, field: Field) -> Text {
+  claim result == declaration_text(field, ranges.range(field)) + "\n"
+
   range = ranges.range(field)
   "{field.plural} {range.low}-{range.high}\n"
 }
 
-fn listed(row: Row) -> Text { "{row.route.spelled()} # row {row.number}\n" }
+fn listed(row: Row) -> Text {
+  claim result == row_text(row) + "\n"
+
+  "{row.route.spelled()} # row {row.number}\n"
+}

@@ -60,7 +60,7 @@ pub spec fn meaning(row: [u8]) -> Statement? {
 }
 
 // These are Unicode's mandatory line breaks, apart from LF and CR.
-spec fn looks_broken(comment: [u8]) -> Bool {
+pub spec fn looks_broken(comment: [u8]) -> Bool {
   comment.contains("\u{b}")
     or comment.contains("\u{c}")
     or comment.contains("\u{85}")
@@ -75,7 +75,7 @@ spec fn field_meant(word: [u8]) -> Field? {
   none
 }
 
-spec fn trigger_meant(word: [u8]) -> Trigger? {
+pub spec fn trigger_meant(word: [u8]) -> Trigger? {
   if word == "edge-rising" { return :edge_rising }
   if word == "edge-falling" { return :edge_falling }
   if word == "level-high" { return :level_high }
@@ -83,14 +83,14 @@ spec fn trigger_meant(word: [u8]) -> Trigger? {
   none
 }
 
-spec fn range_meant(word: [u8]) -> Range? {
+pub spec fn range_meant(word: [u8]) -> Range? {
   dash = try word.find('-')
   low = try number_meant(word[..dash])
   high = try number_meant(word[dash + 1..])
   if low > high { none } else { Range { low, high } }
 }
 
-spec fn number_meant(word: [u8]) -> u32? {
+pub spec fn number_meant(word: [u8]) -> u32? {
   number = try if word.starts_with("0x") {
     word[2..].parse_digits(16)
   } else {

@@ -1,0 +1,164 @@
+// Why the list reads back as the table that it was made from.
+part of listing
+
+spec fn declaration_text(field: Field, range: Range) -> [u8] {
+  field.plural.bytes + " " + range_text(range)
+}
+
+spec fn range_text(range: Range) -> [u8] {
+  signed_decimal(range.low) + "-" + signed_decimal(range.high)
+}
+
+spec fn route_text(row: Row) -> [u8] {
+  signed_decimal(row.route.line) + " " + (
+    signed_decimal(row.route.core) + " "
+      + (signed_decimal(row.route.priority) + " " + (row.route.trigger.word.bytes + " "))
+  )
+}
+
+spec fn row_text(row: Row) -> [u8] {
+  route_text(row) + "#" + (" row " + signed_decimal(row.number))
+}
+
+spec fn rows_text(rows: [Row]) -> [u8] { rows.flat_map(row => row_text(row) + "\n") }
+
+spec fn text_of(source: Table) -> [u8] {
+  declaration_text(:line, source.ranges.lines) + "\n" + (
+    declaration_text(:core, source.ranges.cores) + "\n" + (
+      declaration_text(:priority, source.ranges.priorities) + "\n" + rows_text(source.rows.values())
+    )
+  )
+}
+
+spec fn is_word(text: [u8]) -> Bool {
+  text.size > 0 and every c in text { '#' < c <= 'z' }
+}
+
+spec fn is_plain(text: [u8]) -> Bool {
+  every c in text { ' ' <= c <= 'z' }
+}
+
+proof fn word_splits_off(word: [u8], rest: [u8]) {
+  require is_word(word)
+  claim (word + " " + rest).word_list() == [word] + rest.word_list()
+  claim word.word_list() == [word]
+
+  text = word + " " + rest
+  prove text.word_start(0) == 0 and text.word_end(1) == word.size
+  prove text[word.size..] == " " + rest and text[..word.size] == word
+  space_is_skipped(rest)
+}
+
+proof fn space_is_skipped(rest: [u8]) {
+  claim (" " + rest).word_list() == rest.word_list()
+
+  text = " " + rest
+  start = rest.word_start(0)
+  prove text.word_start(0) == start + 1
+  if start < rest.size {
+    end = rest.word_end(start + 1)
+    prove text.word_end(start + 2) == end + 1
+    prove text[start + 1..end + 1] == rest[start..end] and text[end + 1..] == rest[end..]
+  }
+}
+
+proof fn line_splits_off(line: [u8], rest: [u8]) {
+  require is_plain(line)
+  claim (line + "\n" + rest).line_list() == [line] + rest.line_list()
+
+  text = line + "\n" + rest
+  prove text.find_or_end('\n') == line.size
+  prove text[..line.size] == line and text[line.size + 1..] == rest
+}
+
+proof fn digits_read_back(number: u32) {
+  claim is_word(signed_decimal(number)) and every c in signed_decimal(number) { '0' <= c <= '9' }
+  claim number_meant(signed_decimal(number)) == number
+
+  decimal_back(number)
+}
+
+proof fn declaration_reads_back(field: Field, range: Range) {
+  claim is_plain(declaration_text(field, range))
+  claim meaning(declaration_text(field, range)) == some(:declaration(field, range))
+
+  digits_read_back(range.low)
+  digits_read_back(range.high)
+  dash = signed_decimal(range.low).size
+  prove range_text(range).find('-') == dash
+  prove range_text(range)[..dash] == signed_decimal(range.low)
+    and range_text(range)[dash + 1..] == signed_decimal(range.high)
+  prove range_meant(range_text(range)) == range
+  prove is_word(field.plural) by { cases field }
+  prove is_word(range_text(range))
+  word_splits_off(field.plural, range_text(range))
+  word_splits_off(range_text(range), [])
+  text = declaration_text(field, range)
+  prove not text.has('\r') and not text.has('#')
+  prove text.word_list() == [field.plural.bytes, range_text(range)]
+  prove meaning(text) == some(:declaration(field, range)) by {
+    unfold meaning(text) 1
+    cases field
+  }
+}
+
+proof fn row_reads_back(row: Row) {
+  claim is_plain(row_text(row)) and meaning(row_text(row)) == some(:route(row.route))
+
+  digits_read_back(row.route.line)
+  digits_read_back(row.route.core)
+  digits_read_back(row.route.priority)
+  line = signed_decimal(row.route.line)
+  core = signed_decimal(row.route.core)
+  priority = signed_decimal(row.route.priority)
+  trigger = row.route.trigger.word.bytes
+  prove is_word(trigger) and trigger_meant(trigger) == row.route.trigger by {
+    cases row.route.trigger
+  }
+
+  word_splits_off(trigger, [])
+  word_splits_off(priority, trigger + " ")
+  word_splits_off(core, priority + " " + (trigger + " "))
+  word_splits_off(line, core + " " + (priority + " " + (trigger + " ")))
+  prove route_text(row).word_list() == [line, core, priority, trigger]
+  prove is_plain(route_text(row)) and not route_text(row).has('#')
+
+  comment = " row " + signed_decimal(row.number)
+  prove is_plain(comment)
+  prove not looks_broken(comment)
+  prove is_plain(row_text(row))
+  prove row_text(row).cut('#') == (route_text(row), some(comment))
+  prove line != "default"
+  prove meaning(row_text(row)) == some(:route(row.route)) by { unfold meaning(row_text(row)) 1 }
+}
+
+proof fn rows_split(rows: [Row]) {
+  claim rows_text(rows).line_list() == rows.map(row => row_text(row))
+
+  if rows.size > 0 {
+    rows_split(rows[1..])
+    row_reads_back(rows[0])
+    prove rows_text(rows) == row_text(rows[0]) + "\n" + rows_text(rows[1..])
+    line_splits_off(row_text(rows[0]), rows_text(rows[1..]))
+  }
+}
+
+proof fn list_reads_back(source: Table) {
+  claim is_list_of(text_of(source), source)
+
+  declaration_reads_back(:line, source.ranges.lines)
+  declaration_reads_back(:core, source.ranges.cores)
+  declaration_reads_back(:priority, source.ranges.priorities)
+  lines = declaration_text(:line, source.ranges.lines)
+  cores = declaration_text(:core, source.ranges.cores)
+  priorities = declaration_text(:priority, source.ranges.priorities)
+  rows = source.rows.values()
+  rows_split(rows)
+  line_splits_off(priorities, rows_text(rows))
+  line_splits_off(cores, priorities + "\n" + rows_text(rows))
+  line_splits_off(lines, cores + "\n" + (priorities + "\n" + rows_text(rows)))
+  prove text_of(source).line_list() == [lines, cores, priorities] + rows.map(row => row_text(row))
+  prove every row in rows { meaning(row_text(row)) == some(:route(row.route)) } by {
+    row_reads_back(row)
+  }
+}
