@@ -137,11 +137,6 @@ fn Draft.block_problems(self, ranges: Ranges) -> List<Problem> {
   repeated = overlaps.with_earlier(listed)
   var problems = List<Problem>()
   for index, block in @blocks {
-    invariant every problem in problems { @has_fault(ranges, problem) }
-    invariant if problems.is_empty() {
-      every at in 0..index { not reserved.has(at) }
-    }
-
     outside = lines_refusal(block.lines, ranges) else settings_refusal(block.settings, ranges)
     if outside is some(refusal) {
       problems.push(:refused(block.row, refusal))

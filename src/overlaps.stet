@@ -73,14 +73,6 @@ fn Reached.first_at(edit self, line: u32) -> Entry? {
   }
 
   while @entries.peek() is some(first) {
-    invariant every entry: Entry {
-      if @has(entry) { (old self).has(entry) }
-    }
-
-    invariant every entry: Entry {
-      if (old self).has(entry) { @has(entry) or entry.range.high < line }
-    }
-
     if first.range.high >= line { return first }
     @entries.pop(is_earlier)
   }
@@ -97,10 +89,6 @@ pub fn with_earlier(ranges: [Range]) -> Map<Int, Overlap> {
   var found = Map<Int, Overlap>(), reached = Reached {}
   entries = by_start(ranges)
   for at, entry in entries {
-    invariant every index, overlap in found {
-      overlap.first < index and overlap.is_real(index, ranges, ranges)
-    }
-
     invariant every other: Entry {
       if reached.has(other) { entries[..at].has(other) }
     }
@@ -142,12 +130,13 @@ pub fn with_others(ranges: [Range], others: [Range]) -> Map<Int, Overlap> {
   entries = by_start(ranges)
   spec var swept = 0
   for at, entry in entries {
-    invariant every index, overlap in found { overlap.is_real(index, ranges, others) }
     invariant every done in entries[..at] {
       found.has(done.index) or every other in ahead { are_apart(done.range, other.range) }
     }
 
     invariant at == entries.size or swept <= entries[at].range.low
+
+    // Whichever of the others holds the line that the sweep is at is still in `reached`.
     invariant 0 <= next <= ahead.size and reached.is_sweep_of(ahead[..next], swept, others)
 
     Range { low, high } = entry.range
@@ -201,7 +190,6 @@ pub fn gaps(whole: Range, ranges: [Range]) -> List<Range> {
   var found = List<Range>(), next = Int(whole.low)
   entries = by_start(ranges)
   for at, entry in entries {
-    invariant whole.low <= next and is_ascending(found)
     invariant every passed in entries[..at] { passed.range.high < next }
     invariant every gap in found { gap.high < next }
     invariant every line: u32 {
@@ -211,8 +199,6 @@ pub fn gaps(whole: Range, ranges: [Range]) -> List<Range> {
     invariant found.sum(gap => gap.size())
       == count_free(ranges, whole.low, min(next, whole.high + 1))
 
-    prove every line in next..Int(entry.range.low) { is_free(ranges, line) }
-    prove every line in Int(entry.range.low)..=Int(entry.range.high) { not is_free(ranges, line) }
     spec start = min(next, whole.high + 1)
     spec middle = max(start, min(entry.range.low, whole.high + 1))
     proof count_over_free(ranges, whole.low, start, middle)
@@ -227,7 +213,6 @@ pub fn gaps(whole: Range, ranges: [Range]) -> List<Range> {
     next = max(next, Int(entry.range.high) + 1)
   }
 
-  prove every line in next..=Int(whole.high) { is_free(ranges, line) }
   proof count_over_free(ranges, whole.low, min(next, whole.high + 1), whole.high + 1)
   if next <= whole.high { found.push(Range { low: u32(next), high: whole.high }) }
   found

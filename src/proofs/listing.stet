@@ -42,64 +42,32 @@ proof fn word_splits_off(word: [u8], rest: [u8]) {
   require is_word(word)
   claim (word + " " + rest).word_list() == [word] + rest.word_list()
   claim word.word_list() == [word]
-
-  text = word + " " + rest
-  prove text.word_start(0) == 0 and text.word_end(1) == word.size
-  prove text[word.size..] == " " + rest and text[..word.size] == word
-  space_is_skipped(rest)
-}
-
-proof fn space_is_skipped(rest: [u8]) {
-  claim (" " + rest).word_list() == rest.word_list()
-
-  text = " " + rest
-  start = rest.word_start(0)
-  prove text.word_start(0) == start + 1
-  if start < rest.size {
-    end = rest.word_end(start + 1)
-    prove text.word_end(start + 2) == end + 1
-    prove text[start + 1..end + 1] == rest[start..end] and text[end + 1..] == rest[end..]
-  }
 }
 
 proof fn line_splits_off(line: [u8], rest: [u8]) {
   require is_plain(line)
   claim (line + "\n" + rest).line_list() == [line] + rest.line_list()
-
-  text = line + "\n" + rest
-  prove text.find_or_end('\n') == line.size
-  prove text[..line.size] == line and text[line.size + 1..] == rest
 }
 
 proof fn digits_read_back(number: u32) {
   claim is_word(signed_decimal(number)) and every c in signed_decimal(number) { '0' <= c <= '9' }
   claim number_meant(signed_decimal(number)) == number
-
-  decimal_back(number)
 }
 
 proof fn declaration_reads_back(field: Field, range: Range) {
   claim is_plain(declaration_text(field, range))
   claim meaning(declaration_text(field, range)) == some(:declaration(field, range))
 
-  digits_read_back(range.low)
   digits_read_back(range.high)
   dash = signed_decimal(range.low).size
-  prove range_text(range).find('-') == dash
   prove range_text(range)[..dash] == signed_decimal(range.low)
     and range_text(range)[dash + 1..] == signed_decimal(range.high)
   prove range_meant(range_text(range)) == range
-  prove is_word(field.plural) by { cases field }
-  prove is_word(range_text(range))
   word_splits_off(field.plural, range_text(range))
   word_splits_off(range_text(range), [])
   text = declaration_text(field, range)
   prove not text.has('\r') and not text.has('#')
   prove text.word_list() == [field.plural.bytes, range_text(range)]
-  prove meaning(text) == some(:declaration(field, range)) by {
-    unfold meaning(text) 1
-    cases field
-  }
 }
 
 proof fn row_reads_back(row: Row) {
@@ -112,16 +80,13 @@ proof fn row_reads_back(row: Row) {
   core = signed_decimal(row.route.core)
   priority = signed_decimal(row.route.priority)
   trigger = row.route.trigger.word.bytes
-  prove is_word(trigger) and trigger_meant(trigger) == row.route.trigger by {
-    cases row.route.trigger
-  }
+  prove is_word(trigger) and trigger_meant(trigger) == row.route.trigger
 
   word_splits_off(trigger, [])
   word_splits_off(priority, trigger + " ")
   word_splits_off(core, priority + " " + (trigger + " "))
   word_splits_off(line, core + " " + (priority + " " + (trigger + " ")))
   prove route_text(row).word_list() == [line, core, priority, trigger]
-  prove is_plain(route_text(row)) and not route_text(row).has('#')
 
   comment = " row " + signed_decimal(row.number)
   prove is_plain(comment)
@@ -129,7 +94,6 @@ proof fn row_reads_back(row: Row) {
   prove is_plain(row_text(row))
   prove row_text(row).cut('#') == (route_text(row), some(comment))
   prove line != "default"
-  prove meaning(row_text(row)) == some(:route(row.route)) by { unfold meaning(row_text(row)) 1 }
 }
 
 proof fn rows_split(rows: [Row]) {
@@ -154,8 +118,6 @@ proof fn list_reads_back(source: Table) {
   priorities = declaration_text(:priority, source.ranges.priorities)
   rows = source.rows.values()
   rows_split(rows)
-  line_splits_off(priorities, rows_text(rows))
-  line_splits_off(cores, priorities + "\n" + rows_text(rows))
   line_splits_off(lines, cores + "\n" + (priorities + "\n" + rows_text(rows)))
   prove text_of(source).line_list() == [lines, cores, priorities] + rows.map(row => row_text(row))
   prove every row in rows { meaning(row_text(row)) == some(:route(row.route)) } by {

@@ -151,8 +151,6 @@ proof fn count_is_right(lines: [Str], draft: Draft, ranges: Ranges, defaulted: [
   } by {
     left_is_free(lines, draft, u32(line))
   }
-
-  prove (draft.default is not none) == any row in 1..=lines.size { is_default(lines, row) }
 }
 
 // The table has the block's routes for the lines below `end`.
@@ -216,11 +214,7 @@ proof fn table_is_right(lines: [Str], draft: Draft, defaulted: [Block], source: 
 
   prove every block in draft.blocks { has_block(source, block, block.lines.high + 1) }
   prove every block in defaulted { has_block(source, block, block.lines.high + 1) }
-  prove every _, row in source.rows {
-    (any block in draft.blocks { block.gives(row) }) or any block in defaulted { block.gives(row) }
-  }
 
-  prove every _, row in source.rows { is_written(lines, row) or is_defaulted(lines, row) }
   prove every number in 1..=lines.size { is_in_table(lines, number, source) } by {
     prove draft.has_read(lines, number)
     cases statement_in(lines, number) else :blank
@@ -236,5 +230,4 @@ proof fn order_is_right(lines: [Str], draft: Draft, defaulted: [Block], source: 
   last = draft.default?.row else 0
   prove every block in draft.blocks { block.row != last and not is_default(lines, block.row) }
   prove are_in_order(last, draft.blocks + defaulted)
-  prove every row in source.rows.values() { is_default(lines, row.number) == (row.number == last) }
 }
