@@ -117,6 +117,7 @@ pub fn load(text: Str) -> Table fails Rejected {
   bulk_count = draft.span_routes + defaulted.sum(block => block.lines.size())
   proof count_is_right(lines, draft, ranges, defaulted)
   if bulk_count > max_bulk_routes { fail rejection([:too_many_routes]) }
+  proof default_fits(draft, ranges, defaulted)
   spec read = draft
   spec gaps = defaulted
   loaded = expand(draft.blocks + defaulted, ranges)
@@ -132,11 +133,19 @@ fn Draft.block_problems(self, ranges: Ranges) -> List<Problem> {
     every block in @blocks { @avoids_reserved(block) }
   }
 
+  claim if result.is_empty() { fit_together(@blocks, ranges) }
+
   listed = @blocks.map(block => block.lines)
   reserved = overlaps.with_others(listed, @reservations.map(reservation => reservation.lines))
   repeated = overlaps.with_earlier(listed)
   var problems = List<Problem>()
   for index, block in @blocks {
+    invariant if problems.is_empty() {
+      every at in 0..index {
+        @blocks[at].is_within(ranges) and not reserved.has(at) and not repeated.has(at)
+      }
+    }
+
     outside = lines_refusal(block.lines, ranges) else settings_refusal(block.settings, ranges)
     if outside is some(refusal) {
       problems.push(:refused(block.row, refusal))
@@ -149,6 +158,7 @@ fn Draft.block_problems(self, ranges: Ranges) -> List<Problem> {
     }
   }
 
+  prove if problems.is_empty() { repeated.is_empty() }
   problems
 }
 
@@ -194,6 +204,7 @@ fn Draft.default_blocks(self, declared: Range) -> List<Block> {
 fn Block.row_for(self, line: u32) -> Row { Row { number: @row, route: @settings.route(line) } }
 
 fn expand(blocks: [Block], ranges: Ranges) -> Table {
+  proved require fit_together(blocks, ranges)
   claim result.ranges == ranges and is_expansion(blocks, result)
 
   var expanded = Table.new(ranges)
@@ -214,7 +225,8 @@ fn expand(blocks: [Block], ranges: Ranges) -> Table {
       }
 
       expanded.add(block.row_for(line)) catch _ {
-        panic("row {block.row} passed its checks, but is bad")
+        prove false  // The blocks fit together, so every route is accepted.
+        never
       }
     }
   }

@@ -19,6 +19,12 @@ pub spec fn are_apart(one: Range, other: Range) -> Bool {
   one.high < other.low or other.high < one.low
 }
 
+pub spec fn are_all_apart(ranges: [Range]) -> Bool {
+  every later in 0..ranges.size {
+    every earlier in 0..later { are_apart(ranges[earlier], ranges[later]) }
+  }
+}
+
 // The range at `index` and the one that the overlap names both have its line.
 pub spec fn Overlap.is_real(self, index: Int, ranges: [Range], others: [Range]) -> Bool {
   0 <= index < ranges.size
@@ -86,11 +92,23 @@ pub fn with_earlier(ranges: [Range]) -> Map<Int, Overlap> {
     overlap.first < index and overlap.is_real(index, ranges, ranges)
   }
 
+  claim if result.is_empty() { are_all_apart(ranges) }
+
   var found = Map<Int, Overlap>(), reached = Reached {}
   entries = by_start(ranges)
   for at, entry in entries {
     invariant every other: Entry {
       if reached.has(other) { entries[..at].has(other) }
+    }
+
+    invariant at == entries.size or every passed in entries[..at] {
+      reached.has(passed) or passed.range.high < entries[at].range.low
+    }
+
+    invariant if found.is_empty() {
+      every later in 0..at {
+        every earlier in 0..later { entries[earlier].range.high < entries[later].range.low }
+      }
     }
 
     line = entry.range.low

@@ -131,6 +131,47 @@ spec fn Draft.leaves(self, declared: Range, defaulted: [Block]) -> Bool {
       == overlaps.count_free(@taken(), declared.low, declared.high + 1)
 }
 
+spec fn Block.is_within(self, ranges: Ranges) -> Bool {
+  ranges.allow(@settings.route(@lines.low)) and ranges.lines.has(@lines.high)
+}
+
+// No block is out of range, and no two share a line.
+spec fn fit_together(blocks: [Block], ranges: Ranges) -> Bool {
+  (every block in blocks { block.is_within(ranges) }) and every later in 0..blocks.size {
+    every earlier in 0..later {
+      overlaps.are_apart(blocks[earlier].lines, blocks[later].lines)
+    }
+  }
+}
+
+proof fn default_fits(draft: Draft, ranges: Ranges, defaulted: [Block]) {
+  require fit_together(draft.blocks, ranges),
+    draft.defaults_within(ranges),
+    draft.leaves(ranges.lines, defaulted)
+  claim fit_together(draft.blocks + defaulted, ranges)
+
+  prove every gap in defaulted { gap.is_within(ranges) } by {
+    gap_is_free(draft, ranges.lines, defaulted, gap, gap.lines.low)
+    gap_is_free(draft, ranges.lines, defaulted, gap, gap.lines.high)
+  }
+
+  prove every gap in defaulted {
+    every block in draft.blocks { overlaps.are_apart(block.lines, gap.lines) }
+  } by {
+    gap_is_free(draft, ranges.lines, defaulted, gap, max(gap.lines.low, block.lines.low))
+  }
+}
+
+proof fn gap_is_free(draft: Draft, declared: Range, defaulted: [Block], gap: Block, line: u32) {
+  require draft.leaves(declared, defaulted), defaulted.has(gap)
+  claim if gap.lines.has(line) {
+    declared.has(line) and every block in draft.blocks { not block.lines.has(line) }
+  }
+
+  prove if gap.lines.has(line) { overlaps.is_free(draft.taken(), line) }
+  prove every at, block in draft.blocks { draft.taken()[at] == block.lines }
+}
+
 proof fn left_is_free(lines: [Str], draft: Draft, line: u32) {
   require draft.is_reading_of(lines, lines.size)
   claim is_left(lines, line) == overlaps.is_free(draft.taken(), line)
