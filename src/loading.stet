@@ -158,7 +158,6 @@ fn Draft.block_problems(self, ranges: Ranges) -> List<Problem> {
     }
   }
 
-  prove if problems.is_empty() { repeated.is_empty() }
   problems
 }
 

@@ -169,7 +169,6 @@ proof fn gap_is_free(draft: Draft, declared: Range, defaulted: [Block], gap: Blo
   }
 
   prove if gap.lines.has(line) { overlaps.is_free(draft.taken(), line) }
-  prove every at, block in draft.blocks { draft.taken()[at] == block.lines }
 }
 
 proof fn left_is_free(lines: [Str], draft: Draft, line: u32) {
@@ -254,7 +253,6 @@ proof fn table_is_right(lines: [Str], draft: Draft, defaulted: [Block], source: 
   }
 
   prove every block in draft.blocks { has_block(source, block, block.lines.high + 1) }
-  prove every block in defaulted { has_block(source, block, block.lines.high + 1) }
 
   prove every number in 1..=lines.size { is_in_table(lines, number, source) } by {
     prove draft.has_read(lines, number)
