@@ -8,8 +8,8 @@ None.
 2. A table with a line, core or priority outside its declared ranges is rejected before anything is packed.
 3. A route from the decoder is never accepted unless its line, core and priority are within those ranges.
 4. I'm told of success only when the decoder returned every route that I wrote, once each, and nothing else.
-5. Every row that didn't come back exactly is named in the report, unless the decoder gives up. That gets one reason, and
-   no rows.
+5. Every row that didn't come back exactly is named in the report, unless the decoder gives up. That gets one reason,
+   and no rows.
 6. The only blob that's ever saved is the one that passed the check, and none is saved if the decoder crashes.
 7. The table that's checked is the one that I wrote, with its ranges and all its rows, and no other route.
 8. A blob follows FORMAT.md, whatever the decoder would accept. Neither the format nor the team's decoder, which is the
@@ -38,7 +38,8 @@ None.
   that stopped it. The row that it should have matched is reported too, and the other routes are still checked.
 - A decoder that crashes as it's closed ends the run with 101, even if every route had come back. Any mismatches, or its
   refusal of the blob, are printed first.
-- A rejected table, a mismatch or a crash leaves an earlier blob at `--out` as it was. `--out` can't be the table itself.
+- A rejected table, a mismatch or a crash leaves an earlier blob at `--out` as it was. `--out` can't be the table
+  itself.
 - `--out /dev/fd/3` is refused if that's a file that isn't empty. To append a blob, use `--out /dev/stdout >> FILE`. If
   standard output is a pipe whose reader has gone, the run ends quietly with 141.
 - `--list` is refused, before the table is read, if `--out` is the same file, pipe or device as standard output, by any

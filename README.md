@@ -40,29 +40,34 @@ the default may give 1,000,000 routes in all. Single rows are unlimited.
 |-|-|-|
 | 0 | Every route came back exactly | |
 | 1 | The table was rejected | `board.irq: row 9: line 33 is already listed in row 7` |
-| 2 | A wrong argument, or a file that can't be read or saved | `irqpack: "x": no such file or folder` |
+| 2 | A wrong argument, a file that can't be read or saved, or a list that can't be written | `irqpack: "x": no such file or folder` |
 | 3 | The decoder disagrees, refuses the blob or panics on a route | ``board.irq: row 6: wrote `32 0 7 level-high`, but the decoder returned `32 1 7 level-high` `` |
 | 101 | The decoder crashed: it panicked anywhere else, aborted or exited | |
 
 ## How sure it is
 **Proved,** for any table and whatever the decoder answers:
 - The table that's checked is the one in the file. Every row is read, its ranges are the declared ones, and it has
-  every route that was written, with its row's number, and no other.
-- No table is packed that has a line twice, or a line, core or priority outside its ranges.
+  every route that a row, a span or the default gives, with its row's number, in the order above, and no other.
+- A reserved line never has a route in the blob, and with a default every other declared line has exactly one.
+- No table is packed that has a line twice, or a line, core or priority outside its ranges. Nor is one with a second
+  default, or whose spans and default give over 1,000,000 routes.
 - A table is only rejected for problems that its text really has, in the rows that are named. Each one that's found is
   printed, and the exit code is 1.
 - The blob follows FORMAT.md in every bit. That's proved against src/format.stet, which shares no code with the packer
   or the decoder.
 - A run succeeds only if the decoder, fed this blob, returned each of the table's routes once and nothing else.
 - When the routes are compared, each row that didn't come back exactly once is printed, under its own number. Each
-  answer that isn't one of the table's routes is printed too. The comparison finds no mismatch that isn't in the answers.
+  answer that isn't one of the table's routes is printed too. The comparison finds no mismatch that isn't in the
+  answers.
 - The only file that's written is the table's blob, at `--out`, after it has passed that check and the decoder has
   closed. With `--out`, a run only prints "ok" or succeeds once it's saved. For an ordinary file, the bytes that
   are handed to Stet's library are that very blob.
+- `--list` only prints after the check and any save. Read as a table, what it prints is the same three ranges, and then
+  the blob's routes in order.
 
 **Where the proofs stop:**
-- `meaning` in src/syntax.stet restates "The table" above, and src/format.stet restates FORMAT.md. Only a reader can
-  tell that they agree with those pages.
+- `meaning` in src/syntax.stet and src/written.stet restate "The table" above, and src/format.stet restates FORMAT.md.
+  Only a reader can tell that they agree with those pages.
 - "Printed" means that the line is handed to the log, with `row N: ` after the file's name if it's about a row. The
   rest of its wording isn't proved.
 - Nothing is proved about the Rust code, so a correct blob isn't proved to pass. Nor is a run proved to end, or not to
@@ -77,6 +82,11 @@ decodes to the table.
 **Only tested:**
 - A rejection lists every bad row, in order, as long as all three ranges are declared. A range that's declared twice
   alike is rejected.
+- Which message a row with several faults gets, and that it has the lowest line and the first row. That's compared with
+  a slow model on generated tables.
+- A run on what `--list` printed saves the very same blob. The list's spacing and its `# row` comments are right.
+- `--list` recognizes an `--out` that's standard output.
+- Wide spans and reserved rows are answered quickly.
 - An answer is only called invalid if it's out of range, or the decoder panicked or crashed on it.
 - The decoder in decoder/ reads FORMAT.md, at every width, and refuses a blob of the wrong shape.
 - A panic, an abort or an exit in the Rust code gives the exit code above, and saves no blob. test/faults.sh builds the

@@ -1,5 +1,5 @@
-// What a table's text says as a whole, according to README.md. Only claims use it, and it shares no
-// code with the loader. `lines` are the lines of the file, and rows count from 1.
+// What a table's text says as a whole, according to README.md. Only claims use it. `lines` are the
+// lines of the file, and rows count from 1.
 import ./routes { Field, Range, Route, Settings }
 import ./routing { Row, Table }
 import ./syntax { Statement, meaning }
