@@ -87,6 +87,15 @@ pub fn load(text: Str) -> Table fails Rejected {
   // A row's routes are ascending.
   claim if succeeds { is_in_order(text.lines(), result.rows.values()) }
 
+  // There's no second default, even where no line is left for either.
+  claim if succeeds {
+    every row in 1..=text.lines().size {
+      if is_default(text.lines(), row) {
+        every above in 1..row { not is_default(text.lines(), above) }
+      }
+    }
+  }
+
   claim if succeeds { bulk_routes(text.lines(), result.ranges.lines) <= 1_000_000 }
 
   // A good table is never rejected, and a good row is never blamed.
