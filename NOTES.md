@@ -1,7 +1,9 @@
 # Notes
 
 ## Open questions
-None.
+- Should `--route` be able to route a reserved line? Its ticket adds a route for any line that the table gives none, and
+  doesn't mention `reserved`. That would break rule 9, so such a `--route` is refused with 2, as in
+  `line 50 is reserved in row 7`.
 
 ## Rules that must always hold
 1. A table that lists a line twice is rejected before anything is packed.
@@ -11,12 +13,15 @@ None.
 5. Every row that didn't come back exactly is named in the report, unless the decoder gives up. That gets one reason,
    and no rows.
 6. The only blob that's ever saved is the one that passed the check, and none is saved if the decoder crashes.
-7. The table that's checked is the one that I wrote, with its ranges and all its rows, and no other route.
+7. The table that's checked is the one that I wrote, with its ranges and all its rows, and no other route. Each
+   `--route` counts as one that I wrote, in place of any that the table gives its line.
 8. A blob follows FORMAT.md, whatever the decoder would accept. Neither the format nor the team's decoder, which is the
    crate in decoder/, may change.
-9. A reserved line never has a route in a blob, and with a default every other declared line has exactly one.
-10. What `--list` prints is itself a table, which packs to the very same blob.
-11. A table that was accepted before gives the same blob, as quickly.
+9. A reserved line never has a route in a blob, even by `--route`, and with a default every other declared line has
+   exactly one.
+10. What `--list` prints is itself a table, which packs to the very same blob with no `--route`.
+11. Without `--route`, a table that was accepted before gives the same blob, as quickly.
+12. A `--route` changes no other line's route, nor their order, nor the table's file.
 
 ## Other rules
 - Any kind of row may be anywhere in the file, and a table may have no routes.
@@ -44,3 +49,8 @@ None.
   standard output is a pipe whose reader has gone, the run ends quietly with 141.
 - `--list` is refused, before the table is read, if `--out` is the same file, pipe or device as standard output, by any
   name. The list comes after the save and before "ok". If it can't be written, the run fails but the blob stays saved.
+- A `--route` can't hold a `#`, a CR or an LF, even at its end. Otherwise it may have any spacing that a row may.
+- Only one `--route` that can't be used is reported. That's the first that isn't one route or repeats a line, or else,
+  once the table is accepted, the first that's out of range or reserved. Its line, core and priority are checked in that
+  order, and then whether it's reserved. The message has the first row that reserves the line.
+- A `--route` neither counts toward the limit of 1,000,000 routes, nor makes room under it.
