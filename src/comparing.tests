@@ -2,8 +2,8 @@ import ./samples { route, table_of }
 
 const timer = route(32, 0, 7)
 const uart = route(33, 1, 3)
-const timer_row = Row { number: 1, route: timer }
-const uart_row = Row { number: 2, route: uart }
+const timer_row = Row { origin: :row(1), route: timer }
+const uart_row = Row { origin: :row(2), route: uart }
 
 fn mismatches_in(answers: [Route?]) -> List<Mismatch> { compare(table_of([timer, uart]), answers) }
 

@@ -3,7 +3,7 @@ part proofs/listing
 
 import io
 import ./routes { Field, Range, Ranges }
-import ./routing { Row, Table }
+import ./routing { Origin, Row, Table }
 import ./syntax { looks_broken, meaning, number_meant, range_meant, trigger_meant }
 
 // Read as a table, the text is the three declarations, and then every route in the blob's order.
@@ -45,5 +45,5 @@ fn declaration(ranges: Ranges, field: Field) -> Text {
 fn listed(row: Row) -> Text {
   claim result == row_text(row) + "\n"
 
-  "{row.route.spelled()} # row {row.number}\n"
+  "{row.route.spelled()} # {row.origin.spelled()}\n"
 }

@@ -63,7 +63,7 @@ spec fn has_problem(lines: [Str], problem: Problem) -> Bool {
       first < row and is_default(lines, first) and is_default(lines, row)
     :undeclared(field) => every row in 1..=lines.size { not declares(lines, row, field) }
     :refused(row, :listed_twice(first)) => is_written(lines, first)
-      and first.number < row
+      and (first.origin is :row(number) and number < row)
       and route_in(lines, row, first.route.line) is not none
     :refused(row, :out_of_range(field, number, range)) => is_declared(lines, field, range)
       and mentions(lines, row, field, number)
@@ -209,7 +209,9 @@ fn Draft.default_blocks(self, declared: Range) -> List<Block> {
   overlaps.gaps(declared, taken).map(lines => Block { row, lines, settings })
 }
 
-fn Block.row_for(self, line: u32) -> Row { Row { number: @row, route: @settings.route(line) } }
+fn Block.row_for(self, line: u32) -> Row {
+  Row { origin: :row(@row), route: @settings.route(line) }
+}
 
 fn expand(blocks: [Block], ranges: Ranges) -> Table {
   proved require fit_together(blocks, ranges)

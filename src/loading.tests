@@ -11,8 +11,8 @@ test "rows are numbered as an editor numbers the file's lines" {
   loaded = load(text)
   expect loaded.ranges == board
   expect loaded.rows.values() == [
-    Row { number: 6, route: route(40, 1, 5) },
-    Row { number: 7, route: route(33, 0, 1, :level_low) },
+    Row { origin: :row(6), route: route(40, 1, 5) },
+    Row { origin: :row(7), route: route(33, 0, 1, :level_low) },
   ]
 }
 
@@ -55,7 +55,7 @@ test "every bad row is reported, in order" {
   text = "{declarations}32 0 1 level-low\n0x20 1 1 level-low\nnonsense\n33 0 8 level-low"
   expect load(text) fails Rejected {
     problems: [
-      :refused(5, :listed_twice(Row { number: 4, .. })),
+      :refused(5, :listed_twice(Row { origin: :row(4), .. })),
       :unreadable(6, :bad_shape),
       :refused(7, :out_of_range(:priority, 8, _)),
     ],
@@ -87,7 +87,7 @@ test "a line that's listed again is reported, even if its first row is out of ra
   expect load("{declarations}32 3 1 level-low\n32 0 1 level-low") fails Rejected {
     problems: [
       :refused(4, :out_of_range(:core, 3, _)),
-      :refused(5, :listed_twice(Row { number: 4, .. })),
+      :refused(5, :listed_twice(Row { origin: :row(4), .. })),
     ],
   }
 }
@@ -96,10 +96,10 @@ test "a span routes each of its lines, where it's written" {
   expect load("{declarations}50 0 1 level-high\n40-41 1 3 level-high\n33-33 2 1 level-high").rows
       .values()
     == [
-      Row { number: 4, route: route(50, 0, 1) },
-      Row { number: 5, route: route(40, 1, 3) },
-      Row { number: 5, route: route(41, 1, 3) },
-      Row { number: 6, route: route(33, 2, 1) },
+      Row { origin: :row(4), route: route(50, 0, 1) },
+      Row { origin: :row(5), route: route(40, 1, 3) },
+      Row { origin: :row(5), route: route(41, 1, 3) },
+      Row { origin: :row(6), route: route(33, 2, 1) },
     ]
 }
 
@@ -265,7 +265,7 @@ fn model_rows(rows: [AnyRow]) -> List<Row> {
   }
 
   routed.map(((index, line)) => Row {
-    number: index + 1,
+    origin: :row(index + 1),
     route: route(
       line,
       rows[index].numbers(:core)[0],

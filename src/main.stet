@@ -213,11 +213,11 @@ fn main() -> u8 {
     every mismatch in found.mismatches { is_printed(messages.describe_mismatch(mismatch)) }
   }
 
-  // So a row that didn't come back exactly once is printed, with its own number.
+  // So a row that didn't come back exactly once is printed, with its own number or `--route`.
   claim after verify(source, _) failed Mismatched(found) {
     every _, row in source.rows {
       if names(found.mismatches, row) {
-        any complain(_, message) returned _ { messages.names_row(message, row.number) }
+        any complain(_, message) returned _ { messages.names_origin(message, row.origin) }
       }
     }
   }

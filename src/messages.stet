@@ -3,10 +3,17 @@ import ./comparing { Mismatch }
 import ./decoder { Undecoded }
 import ./loading { Problem, max_bulk_routes }
 import ./routes { Range, Route, Trigger }
-import ./routing { Refusal, Row }
+import ./routing { Origin, Refusal, Row }
 import ./syntax { Mistake }
 
 pub spec fn names_row(message: [u8], number: Int) -> Bool { message.starts_with("row {number}: ") }
+
+pub spec fn names_origin(message: [u8], origin: Origin) -> Bool {
+  match origin {
+    :row(number) => names_row(message, number)
+    :command_line => message.starts_with("--route: ")
+  }
+}
 
 pub fn describe_problem(problem: Problem) -> Text {
   claim if problem is :unreadable(row, _) | :refused(row, _) | :declared_twice(row, _, _) {
@@ -53,7 +60,7 @@ fn describe_refusal(refusal: Refusal) -> Text {
   match refusal {
     :out_of_range(field, number, Range { low, high }) =>
       "{field.name} {number} is outside the declared range {low}-{high}"
-    :listed_twice(first) => "line {first.route.line} is already listed in row {first.number}"
+    :listed_twice(first) => "line {first.route.line} is already listed in {first.origin.spelled()}"
   }
 }
 
@@ -66,7 +73,7 @@ pub fn describe_undecoded(undecoded: Undecoded) -> Text {
 
 pub fn describe_mismatch(mismatch: Mismatch) -> Text {
   claim if mismatch is :changed(row, _) | :repeated(row, _) | :missing(row) {
-    names_row(result, row.number)
+    names_origin(result, row.origin)
   }
 
   match mismatch {
@@ -80,6 +87,6 @@ pub fn describe_mismatch(mismatch: Mismatch) -> Text {
   }
 }
 
-fn written(row: Row) -> Text { "row {row.number}: wrote {spelled(row.route)}" }
+fn written(row: Row) -> Text { "{row.origin.spelled()}: wrote {spelled(row.route)}" }
 
 fn spelled(route: Route) -> Text { "`{route.spelled()}`" }

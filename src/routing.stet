@@ -1,8 +1,17 @@
 // A routing table that's fit to pack. Only `add` can put a row in one.
 import ./routes { Field, Range, Ranges, Route }
 
-// `number` is the row's place in the table's file, counting from 1.
-pub data Row { number: Int, route: Route }
+// Where a route was written. `number` is a row's place in the table's file, counting from 1.
+pub type Origin = row(number: Int) | command_line
+
+pub fn Origin.spelled(self) -> Text {
+  match self {
+    :row(number) => "row {number}"
+    :command_line => "--route"
+  }
+}
+
+pub data Row { origin: Origin, route: Route }
 
 // The rows are in the order that they were added, under their interrupt lines.
 pub type Table { pub readonly ranges: Ranges, pub readonly rows: Map<u32, Row> }

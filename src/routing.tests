@@ -14,7 +14,12 @@ test "a number just outside its range is refused" {
 }
 
 test "a line that's listed twice is refused, even with the same route" {
-  first = Row { number: 1, route: route(40, 0, 1) }
+  first = Row { origin: :row(1), route: route(40, 0, 1) }
   again = each(route(40, 0, 1), route(40, 2, 5))
   expect table_of([first.route, route(41, 0, 1), again]) fails Refusal.listed_twice(first)
+}
+
+test "an origin is spelled as its row, or as the option" {
+  expect Origin.row(5).spelled() == "row 5"
+  expect Origin.command_line.spelled() == "--route"
 }

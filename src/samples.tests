@@ -15,7 +15,10 @@ pub fn route(line: u32, core: u32, priority: u32, trigger: Trigger = :level_high
 // Numbers the rows from 1.
 pub fn table_of(routes: [Route], ranges: Ranges = board) -> Table {
   var built = Table.new(ranges)
-  for index, each_route in routes { built.add(Row { number: index + 1, route: each_route }) }
+  for index, each_route in routes {
+    built.add(Row { origin: :row(index + 1), route: each_route })
+  }
+
   built
 }
 
@@ -31,7 +34,7 @@ pub fn AnyTable.build(self) -> Table {
     core = reduce(drawn.core, ranges.cores)
     priority = reduce(drawn.priority, ranges.priorities)
     if built.rows.has(line) { continue }
-    built.add(Row { number: index + 1, route: route(line, core, priority, drawn.trigger) })
+    built.add(Row { origin: :row(index + 1), route: route(line, core, priority, drawn.trigger) })
   }
 
   built

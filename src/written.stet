@@ -34,7 +34,7 @@ pub spec fn is_in_table(lines: [Str], number: Int, source: Table) -> Bool {
 }
 
 pub spec fn has_route(source: Table, number: Int, route: Route) -> Bool {
-  source.rows.get(route.line) is some(row) and row.number == number and row.route == route
+  source.rows.get(route.line) is some(row) and row.origin == :row(number) and row.route == route
 }
 
 pub spec fn statement_in(lines: [Str], row: Int) -> Statement? {
@@ -55,7 +55,7 @@ pub spec fn reserves(lines: [Str], row: Int, line: u32) -> Bool {
 }
 
 pub spec fn is_written(lines: [Str], row: Row) -> Bool {
-  route_in(lines, row.number, row.route.line) == row.route
+  row.origin is :row(number) and route_in(lines, number, row.route.line) == row.route
 }
 
 // No row lists or reserves this line.
@@ -70,7 +70,8 @@ pub spec fn is_default(lines: [Str], row: Int) -> Bool {
 }
 
 pub spec fn is_defaulted(lines: [Str], row: Row) -> Bool {
-  statement_in(lines, row.number) is some(:default(settings))
+  row.origin is :row(number)
+    and statement_in(lines, number) is some(:default(settings))
     and row.route == settings.route(row.route.line)
     and is_left(lines, row.route.line)
 }
@@ -92,9 +93,10 @@ pub spec fn is_in_order(lines: [Str], rows: [Row]) -> Bool {
 }
 
 spec fn comes_before(lines: [Str], one: Row, other: Row) -> Bool {
-  if one.number == other.number { return one.route.line < other.route.line }
-  not is_default(lines, one.number)
-    and (one.number < other.number or is_default(lines, other.number))
+  :row(number) = one.origin else return false
+  :row(other_number) = other.origin else return false
+  if number == other_number { return one.route.line < other.route.line }
+  not is_default(lines, number) and (number < other_number or is_default(lines, other_number))
 }
 
 pub spec fn span_size(line: [u8]) -> Int {

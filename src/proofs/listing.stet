@@ -16,9 +16,14 @@ spec fn route_text(row: Row) -> [u8] {
   )
 }
 
-spec fn row_text(row: Row) -> [u8] {
-  route_text(row) + "#" + (" row " + signed_decimal(row.number))
+spec fn comment_text(origin: Origin) -> [u8] {
+  match origin {
+    :row(number) => " row " + signed_decimal(number)
+    :command_line => " --route"
+  }
 }
+
+spec fn row_text(row: Row) -> [u8] { route_text(row) + "#" + comment_text(row.origin) }
 
 spec fn rows_text(rows: [Row]) -> [u8] { rows.flat_map(row => row_text(row) + "\n") }
 
@@ -88,7 +93,7 @@ proof fn row_reads_back(row: Row) {
   word_splits_off(line, core + " " + (priority + " " + (trigger + " ")))
   prove route_text(row).word_list() == [line, core, priority, trigger]
 
-  comment = " row " + signed_decimal(row.number)
+  comment = comment_text(row.origin)
   prove is_plain(comment)
   prove not looks_broken(comment)
   prove is_plain(row_text(row))

@@ -53,7 +53,9 @@ spec fn Draft.has_ranges(self, ranges: Ranges) -> Bool {
 }
 
 spec fn Block.gives(self, row: Row) -> Bool {
-  row.number == @row and @lines.has(row.route.line) and row.route == @settings.route(row.route.line)
+  row.origin == :row(@row)
+    and @lines.has(row.route.line)
+    and row.route == @settings.route(row.route.line)
 }
 
 // `has_problem`, in terms of the draft and not of the text.
@@ -231,7 +233,9 @@ spec fn are_in_order(last: Int, blocks: [Block]) -> Bool {
 spec fn is_sorted_with(last: Int, rows: [Row]) -> Bool {
   every later, row in rows {
     every earlier in 0..later {
-      precedes(last, rows[earlier].number, rows[earlier].route.line, row.number, row.route.line)
+      rows[earlier].origin is :row(above)
+        and row.origin is :row(number)
+        and precedes(last, above, rows[earlier].route.line, number, row.route.line)
     }
   }
 }
