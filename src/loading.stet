@@ -32,6 +32,9 @@ pub fn Problem.row(self) -> Int? {
   }
 }
 
+// An accepted table, and the rows that reserve lines in it, in written order.
+pub data Loaded { routed: Table, reservations: List<Reservation> }
+
 // The problems are in the order of their rows, and those that have no row come last.
 pub data Rejected { problems: List<Problem> }
 
@@ -40,7 +43,7 @@ data Declaration { row: Int, range: Range }
 // Lines that a row routes. The default has a block for each gap that the other rows leave.
 data Block { row: Int, lines: Range, settings: Settings }
 
-data Reservation { row: Int, lines: Range }
+pub data Reservation { row: Int, lines: Range }
 data Default { row: Int, settings: Settings }
 
 // What the text says, before its routes are checked.
@@ -80,12 +83,25 @@ spec fn has_problems(lines: [Str], problems: [Problem]) -> Bool {
   every problem in problems { has_problem(lines, problem) }
 }
 
-pub fn load(text: Str) -> Table fails Rejected {
-  claim if succeeds { is_table_of(text.lines(), result) }
+// These are all the rows of the text that reserve lines, and no others.
+pub spec fn are_reservations_of(lines: [Str], reservations: [Reservation]) -> Bool {
+  (every reservation in reservations {
+    statement_in(lines, reservation.row) == some(:reserved(reservation.lines))
+  })
+    and every row in 1..=lines.size {
+      if statement_in(lines, row) is some(:reserved(_)) {
+        any reservation in reservations { reservation.row == row }
+      }
+    }
+}
+
+pub fn load(text: Str) -> Loaded fails Rejected {
+  claim if succeeds { is_table_of(text.lines(), result.routed) }
+  claim if succeeds { are_reservations_of(text.lines(), result.reservations) }
 
   // The routes are in the order that they were written, but for the default's, which come last.
   // A row's routes are ascending.
-  claim if succeeds { is_in_order(text.lines(), result.rows.values()) }
+  claim if succeeds { is_in_order(text.lines(), result.routed.rows.values()) }
 
   // There's no second default, even where no line is left for either.
   claim if succeeds {
@@ -96,7 +112,9 @@ pub fn load(text: Str) -> Table fails Rejected {
     }
   }
 
-  claim if succeeds { bulk_routes(text.lines(), result.ranges.lines) <= 1_000_000 }
+  claim if succeeds {
+    bulk_routes(text.lines(), result.routed.ranges.lines) <= 1_000_000
+  }
 
   // A good table is never rejected, and a good row is never blamed.
   claim if fails Rejected { problems } {
@@ -129,10 +147,10 @@ pub fn load(text: Str) -> Table fails Rejected {
   proof default_fits(draft, ranges, defaulted)
   spec read = draft
   spec gaps = defaulted
-  loaded = expand(draft.blocks + defaulted, ranges)
-  proof table_is_right(lines, read, gaps, loaded)
-  proof order_is_right(lines, read, gaps, loaded)
-  loaded
+  routed = expand(draft.blocks + defaulted, ranges)
+  proof table_is_right(lines, read, gaps, routed)
+  proof order_is_right(lines, read, gaps, routed)
+  Loaded { routed, reservations: draft.reservations }
 }
 
 // Each bad block has one problem, which is the first that applies.

@@ -8,7 +8,7 @@ const declarations = "lines 32-255\ncores 0-2\npriorities 1-7\n"
 test "rows are numbered as an editor numbers the file's lines" {
   ending = each("\n", "\r\n")
   text = "\u{feff}{declarations}\n# UART\n40 1 5 level-high\n33 0 1 level-low".replace("\n", ending)
-  loaded = load(text)
+  loaded = load(text).routed
   expect loaded.ranges == board
   expect loaded.rows.values() == [
     Row { origin: :row(6), route: route(40, 1, 5) },
@@ -25,13 +25,13 @@ test "no character that may end a line hides a route, and a comment may hold any
   for code in 0..=0xffff {
     c = Char.of(u32(code)) else continue
     text = "{declarations}32 0 1 level-low # timer{c}33 0 1 level-low"
-    count = some(load(text).rows.size) catch _ { none }
+    count = some(load(text).routed.rows.size) catch _ { none }
     expected: Int? = if c == '\n' { 2 } else if may_end_a_line(c) { none } else { 1 }
     expect (code, count) == (code, expected)
   }
 }
 
-test "a table may have no routes" { expect load(declarations).rows.is_empty() }
+test "a table may have no routes" { expect load(declarations).routed.rows.is_empty() }
 
 test "a range applies to the routes above it too" {
   expect load("40 3 5 level-high\n{declarations}") fails Rejected {
@@ -76,7 +76,7 @@ test "a table is accepted, with all its routes, exactly when it keeps the rules"
     is_in_range = listed.all(one => one.line <= 8 and one.core <= 7 and one.priority >= 1)
     is_unique = listed.all(one => listed.count(other => other.line == one.line) == 1)
     if is_in_range and is_unique {
-      expect load(text).routes() == listed
+      expect load(text).routed.routes() == listed
     } else {
       expect load(text) fails Rejected { .. }
     }
@@ -93,8 +93,9 @@ test "a line that's listed again is reported, even if its first row is out of ra
 }
 
 test "a span routes each of its lines, where it's written" {
-  expect load("{declarations}50 0 1 level-high\n40-41 1 3 level-high\n33-33 2 1 level-high").rows
-      .values()
+  expect load(
+    "{declarations}50 0 1 level-high\n40-41 1 3 level-high\n33-33 2 1 level-high"
+  ).routed.rows.values()
     == [
       Row { origin: :row(4), route: route(50, 0, 1) },
       Row { origin: :row(5), route: route(40, 1, 3) },
@@ -125,7 +126,7 @@ test "only a table that's otherwise good has too many routes" {
 }
 
 test "reserved rows may overlap, but have to be in range" {
-  expect load("{declarations}reserved 32-255\nreserved 40\nreserved 40").rows.is_empty()
+  expect load("{declarations}reserved 32-255\nreserved 40\nreserved 40").routed.rows.is_empty()
   expect load("{declarations}reserved 250-300\n251 0 1 level-low\nreserved 31") fails Rejected {
     problems: [
       :refused(4, :out_of_range(:line, 256, _)),
@@ -295,5 +296,12 @@ test "without its bad rows, a table has the model's routes in order" (drawn: Lis
   all = each(drawn + usual_ranges, usual_ranges + drawn)
   rows =
     List.filled_by(all.size, at => if model_fault(all, at) is none { all[at] } else { :comment })
-  expect load(spelled_table(rows)).rows.values() == model_rows(rows)
+  expect load(spelled_table(rows)).routed.rows.values() == model_rows(rows)
+}
+
+test "an accepted table keeps its reserved rows, in written order" {
+  expect load("reserved 50-59\n{declarations}40 0 1 level-low\nreserved 33").reservations == [
+    Reservation { row: 1, lines: Range { low: 50, high: 59 } },
+    Reservation { row: 6, lines: Range.single(33) },
+  ]
 }

@@ -104,11 +104,11 @@ fn is_standard_output(path: Path) -> Bool {
 fn run(options: Options) {
   // Only a table that was accepted is packed, and success waits for the check against that table.
   claim before packing.pack(packed) {
-    last loading.load returned loaded and identical(loaded, packed)
+    last loading.load returned loaded and identical(loaded.routed, packed)
   }
 
   claim before verify(checked, _) {
-    last loading.load returned loaded and identical(loaded, checked)
+    last loading.load returned loaded and identical(loaded.routed, checked)
   }
 
   // That table is the one that's written in the file that was named.
@@ -144,7 +144,7 @@ fn run(options: Options) {
   // The list is of the table that passed the check, and comes after any save.
   claim before listing.print(listed) {
     options.list
-      and (last loading.load returned loaded and identical(loaded, listed))
+      and (last loading.load returned loaded and identical(loaded.routed, listed))
       and verify returned _
       and (options.out is none or save_blob returned _)
   }
@@ -164,7 +164,7 @@ fn run(options: Options) {
   }
 
   // Bytes that aren't UTF-8 are harmless in a comment, and anywhere else the row is refused.
-  source = loading.load(io.read(options.table_file.path()).utf8_lossy())
+  source = loading.load(io.read(options.table_file.path()).utf8_lossy()).routed
   blob = packing.pack(source)
   verify(source, blob)
   if options.out is some(out) { save_blob(out.path(), blob) }

@@ -133,8 +133,8 @@ test "a decoder that refuses the blob, or can't count, is reported" with scenari
 
 test "a route that's out of range fails the check, and its row is named" {
   // The blob has core 3, which fits in the field but which the board doesn't have.
-  source = loading.load(board)
-  blob = packing.pack(loading.load(board.replace("0-2", "0-3").replace("33 1", "33 3")))
+  source = loading.load(board).routed
+  blob = packing.pack(loading.load(board.replace("0-2", "0-3").replace("33 1", "33 3")).routed)
 
   sim.allow_panics(1)
   verify(source, blob) catch Mismatched(found) {
@@ -149,7 +149,7 @@ test "a route that's out of range fails the check, and its row is named" {
 }
 
 test "a blob with any one bit flipped fails the check" {
-  source = loading.load(board)
+  source = loading.load(board).routed
   var blob = packing.pack(source)
   bit = each(0..8 * 21)
   blob[bit / 8] ^= u8(1) << (bit % 8)
@@ -161,7 +161,7 @@ test "a blob with any one bit flipped fails the check" {
 test "--out saves the blob" with scenarios {
   with_table(board, () => {
     expect run_command("board.irq --out board.bin") == success
-    expect read_file_bytes("board.bin") == packing.pack(loading.load(board))
+    expect read_file_bytes("board.bin") == packing.pack(loading.load(board).routed)
   })
 }
 
@@ -307,7 +307,7 @@ test "spans come in written order, and then the default's routes" with scenarios
       stderr: "ok: 8 routes packed into 28 bytes and decoded exactly\n",
     }
 
-    expect read_file_bytes("board.bin") == packing.pack(loading.load(listed))
+    expect read_file_bytes("board.bin") == packing.pack(loading.load(listed).routed)
   })
 }
 
