@@ -46,6 +46,8 @@ fn describe_mistake(mistake: Mistake) -> Text {
     :bad_shape =>
       "expected `LINE CORE PRIORITY TRIGGER`, or `lines`, `cores` or `priorities` and `LOW-HIGH`"
         + ", or `reserved LINE`, or `default CORE PRIORITY TRIGGER`"
+    :not_one_route =>
+      "expected one route, as `LINE CORE PRIORITY TRIGGER`, with no span, comment or line break"
     :bad_number(field, word) => "{field.name} `{word}` isn't a number {numbers}"
     :bad_range(field, word) =>
       "{field.plural} `{word}` isn't LOW-HIGH, with numbers {numbers} and the lower first"

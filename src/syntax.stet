@@ -28,6 +28,7 @@ pub type Mistake =
   | stray_carriage_return
   | break_in_comment(LineBreak)
   | bad_shape
+  | not_one_route
   | bad_number(Field, word: Text)
   | bad_range(Field, word: Text)
   | bad_trigger(word: Text)
@@ -57,6 +58,12 @@ pub spec fn meaning(row: [u8]) -> Statement? {
   if words[0] == "default" { return :default(Settings { core, priority, trigger }) }
   if number_meant(words[0]) is some(line) { return :route(Route { line, core, priority, trigger }) }
   :span(try range_meant(words[0]), Settings { core, priority, trigger })
+}
+
+// What a value of --route says, or none if it isn't a single row's route with no comment.
+pub spec fn route_meant(value: [u8]) -> Route? {
+  if value.has('#') or value.has('\n') { return none }
+  if meaning(value) is some(:route(route)) { route } else { none }
 }
 
 // These are Unicode's mandatory line breaks, apart from LF and CR.
@@ -128,6 +135,19 @@ pub fn parse_row(text: Str) -> Statement fails Mistake {
     }
     else => fail Mistake.bad_shape
   }
+}
+
+pub fn parse_route(value: Str) -> Route fails Mistake {
+  claim if succeeds { route_meant(value) == result } else { route_meant(value) is none }
+
+  if value.has('#') or value.has('\r') or value.has('\n') { fail Mistake.not_one_route }
+  [first, core, priority, trigger] = value.words().list() else fail Mistake.not_one_route
+  line = parse_number(first) else {
+    if first == "default" or parse_range(first) is not none { fail Mistake.not_one_route }
+    fail Mistake.bad_number(:line, first)
+  }
+
+  parse_settings(core, priority, trigger).route(line)
 }
 
 fn line_break_in(comment: Str) -> LineBreak? {

@@ -78,3 +78,23 @@ test "a default is a route without a line" {
   expect parse_row("default x 7 level-high") fails Mistake.bad_number(:core, "x")
   expect parse_row(each("default", "default 0", "default 0 7")) fails Mistake.bad_shape
 }
+
+test "a route by itself is spelled as in a single row" {
+  value = each("44 2 1 level-low", " 0x2c  02\t1 level-low ")
+  expect parse_route(value) == route(44, 2, 1, :level_low)
+  expect parse_route("-1 2 1 level-low") fails Mistake.bad_number(:line, "-1")
+  expect parse_route("44 x 1 level-low") fails Mistake.bad_number(:core, "x")
+  expect parse_route("44 2 1 low") fails Mistake.bad_trigger("low")
+}
+
+test "no other kind of row is a route by itself" {
+  value =
+    each("", "44 2 1", "44-44 2 1 level-low", "default 2 1 level-low", "reserved 44", "cores 0-3")
+  expect parse_route(value) fails Mistake.not_one_route
+}
+
+test "a route by itself has no comment and no line break" {
+  mark = each("#", " # UART", "\n", "\r", "\r\n")
+  value = each("44 2 1 level-low{mark}", "44 2{mark} 1 level-low", "{mark}44 2 1 level-low")
+  expect parse_route(value) fails Mistake.not_one_route
+}
