@@ -1,4 +1,4 @@
-// irqpack TABLE [--out BLOB] [--list]
+// irqpack TABLE [--out BLOB] [--list] [--route ROUTE]...
 import cli
 import io
 import system
@@ -8,6 +8,7 @@ import ./format
 import ./listing
 import ./loading { Problem }
 import ./messages
+import ./overriding
 import ./packing
 import ./routing { Table }
 import ./written { is_table_of }
@@ -15,14 +16,18 @@ import ./written { is_table_of }
 // Packs an interrupt routing table, and checks that the firmware's decoder recovers every route.
 data Options {
   table_file: cli.File,
-  out: cli.File?,  // save the blob in this file, if it passes the check
-  list: Bool,      // print every route, if the check and any save succeed
+  out: cli.File?,      // save the blob in this file, if it passes the check
+  list: Bool,          // print every route, if the check and any save succeed
+  routes: List<Text>,  // for this run, route a line as in "44 2 1 level-low"
 }
 
-Options is cli.Cli { table_file as "TABLE", out as "-o --out BLOB" }
+Options is cli.Cli {
+  table_file as "TABLE", out as "-o --out BLOB", routes as "--route ROUTE"
+}
 
 const exit_rejected: u8 = 1
 const exit_file_error: u8 = 2
+const exit_bad_route: u8 = 2
 const exit_mismatch: u8 = 3
 
 // The only file that's ever written is a blob that has passed the check.
@@ -155,6 +160,7 @@ fn run(options: Options) {
   // The blob and the list never share standard output.
   claim before save_blob(path, _) { not options.list or is_standard_output(path) returned false }
 
+  overrides = overriding.read_routes(options.routes)
   if options.out is some(out) and io.is_same_file(out.path(), options.table_file.path()) {
     fail OutputIsTable {}
   }
@@ -164,7 +170,8 @@ fn run(options: Options) {
   }
 
   // Bytes that aren't UTF-8 are harmless in a comment, and anywhere else the row is refused.
-  source = loading.load(io.read(options.table_file.path()).utf8_lossy()).routed
+  as_written = loading.load(io.read(options.table_file.path()).utf8_lossy())
+  source = overriding.apply(as_written, overrides)
   blob = packing.pack(source)
   verify(source, blob)
   if options.out is some(out) { save_blob(out.path(), blob) }
@@ -240,6 +247,10 @@ fn main() -> u8 {
       OutputIsTable(_) => io.report(exit_file_error, "irqpack: --out would overwrite the table")
       OutputIsList(_) =>
         io.report(exit_file_error, "irqpack: --list and --out can't both use standard output")
+      overriding.Unusable(unusable) => io.report(
+        exit_bad_route,
+        "irqpack: {system.unquoted_line(messages.describe_unusable(unusable))}",
+      )
       loading.Rejected(rejected) => {
         report_problems(file, rejected.problems)
         exit_rejected

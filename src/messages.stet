@@ -2,6 +2,7 @@
 import ./comparing { Mismatch }
 import ./decoder { Undecoded }
 import ./loading { Problem, max_bulk_routes }
+import ./overriding { Unusable }
 import ./routes { Range, Route, Trigger }
 import ./routing { Origin, Refusal, Row }
 import ./syntax { Mistake }
@@ -33,6 +34,16 @@ pub fn describe_problem(problem: Problem) -> Text {
     :undeclared(field) => "a row `{field.plural} LOW-HIGH` has to declare the {field.plural}"
     :too_many_routes =>
       "too many routes: spans and the default may give {max_bulk_routes.with_commas()} in all"
+  }
+}
+
+pub fn describe_unusable(unusable: Unusable) -> Text {
+  match unusable {
+    :unreadable(value, mistake) => "--route `{value}`: {describe_mistake(mistake)}"
+    :given_twice(line) => "--route: line {line} is given twice"
+    :refused(route, refusal) => "--route {spelled(route)}: {describe_refusal(refusal)}"
+    :reserved(route, reserving_row) =>
+      "--route {spelled(route)}: line {route.line} is reserved in row {reserving_row}"
   }
 }
 

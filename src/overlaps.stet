@@ -142,7 +142,7 @@ pub fn with_others(ranges: [Range], others: [Range]) -> Map<Int, Overlap> {
   }
 
   var found = Map<Int, Overlap>(), reached = Reached {}, next = 0
-  if others.is_empty() { return found }
+  if ranges.is_empty() or others.is_empty() { return found }
 
   ahead = by_start(others)
   entries = by_start(ranges)

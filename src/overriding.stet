@@ -1,9 +1,16 @@
-// Reads the values of --route.
-import ./routes { Route }
+// Reads the values of --route, and puts their routes in a table that has been accepted.
+import ./loading { Loaded }
+import ./overlaps
+import ./routes { Range, Route }
+import ./routing { Refusal, Row, Table }
 import ./syntax { Mistake, route_meant }
 
 // Why a --route can't be used.
-pub type Unusable = unreadable(value: Text, Mistake) | given_twice(line: u32)
+pub type Unusable =
+  | unreadable(value: Text, Mistake)
+  | given_twice(line: u32)
+  | refused(Route, Refusal)
+  | reserved(Route, reserving_row: Int)
 
 pub spec fn are_routes_of(values: [Text], routes: [Route]) -> Bool {
   routes.size == values.size
@@ -36,4 +43,24 @@ pub fn read_routes(values: [Text]) -> List<Route> fails Unusable {
   }
 
   routes
+}
+
+pub fn apply(take loaded: Loaded, routes: [Route]) -> Table fails Unusable {
+  reserved = overlaps.with_others(
+    routes.map(route => Range.single(route.line)),
+    loaded.reservations.map(reservation => reservation.lines),
+  )
+
+  var routed = take loaded.routed
+  for index, route in routes {
+    routed.put(Row { origin: :command_line, route }) catch refusal {
+      fail Unusable.refused(route, refusal)
+    }
+
+    if reserved.get(index) is some(overlap) {
+      fail Unusable.reserved(route, loaded.reservations[overlap.first].row)
+    }
+  }
+
+  routed
 }

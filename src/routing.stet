@@ -1,4 +1,4 @@
-// A routing table that's fit to pack. Only `add` can put a row in one.
+// A routing table that's fit to pack. Only `add` and `put` can put a row in one.
 import ./routes { Field, Range, Ranges, Route }
 
 // Where a route was written. `number` is a row's place in the table's file, counting from 1.
@@ -41,14 +41,23 @@ pub fn Table.add(edit self, row: Row) fails Refusal {
       and not allowed.has(number)
   }
 
-  for field in Field.all {
-    number = row.route.number(field)
-    allowed = @ranges.range(field)
-    if not allowed.has(number) { fail Refusal.out_of_range(field, number, allowed) }
-  }
-
+  check_ranges(row.route, @ranges)
   if @rows.get(row.route.line) is some(first) { fail Refusal.listed_twice(first) }
   @rows[row.route.line] = row
+}
+
+// The row takes the place of any that has its line, and otherwise comes last.
+pub fn Table.put(edit self, row: Row) fails Refusal {
+  check_ranges(row.route, @ranges)
+  @rows[row.route.line] = row
+}
+
+fn check_ranges(route: Route, ranges: Ranges) fails Refusal {
+  for field in Field.all {
+    number = route.number(field)
+    allowed = ranges.range(field)
+    if not allowed.has(number) { fail Refusal.out_of_range(field, number, allowed) }
+  }
 }
 
 pub fn Table.routes(self) -> List<Route> { @rows.map((_, row) => row.route) }
