@@ -1,5 +1,6 @@
 import unicode
 import ./messages
+import ./overriding
 import ./routes { Route, Trigger }
 import ./samples { board, route }
 
@@ -292,10 +293,12 @@ test "the rows that are reported are those at fault, once each and in order" (dr
   expect reported_faults(spelled_table(rows)) == model_faults(rows)
 }
 
+fn without_bad_rows(all: [AnyRow]) -> List<AnyRow> {
+  List.filled_by(all.size, at => if model_fault(all, at) is none { all[at] } else { :comment })
+}
+
 test "without its bad rows, a table has the model's routes in order" (drawn: List<AnyRow>) {
-  all = each(drawn + usual_ranges, usual_ranges + drawn)
-  rows =
-    List.filled_by(all.size, at => if model_fault(all, at) is none { all[at] } else { :comment })
+  rows = without_bad_rows(each(drawn + usual_ranges, usual_ranges + drawn))
   expect load(spelled_table(rows)).routed.rows.values() == model_rows(rows)
 }
 
@@ -304,4 +307,56 @@ test "an accepted table keeps its reserved rows, in written order" {
     Reservation { row: 1, lines: Range { low: 50, high: 59 } },
     Reservation { row: 6, lines: Range.single(33) },
   ]
+}
+
+fn model_route_fault(rows: [AnyRow], given: Route) -> Text? {
+  for (field, number) in [
+    (Field.line, given.line),
+    (Field.core, given.core),
+    (Field.priority, given.priority),
+  ] {
+    allowed = model_declared(rows, field)
+    if allowed.has(number) { continue }
+    range = "{allowed[0]}-{allowed[allowed.size - 1]}"
+    return "{field.name} {number} is outside the declared range {range}"
+  }
+
+  first = try rows.find_where(row => row.reserved().has(given.line))
+  "line {given.line} is reserved in row {first + 1}"
+}
+
+fn model_overridden(rows: [AnyRow], given: [Route]) -> List<Row> {
+  var routed = model_rows(rows)
+  for one in given {
+    row = Row { origin: :command_line, route: one }
+    if routed.find_where(other => other.route.line == one.line) is some(at) {
+      routed[at] = row
+    } else {
+      routed.push(row)
+    }
+  }
+
+  routed
+}
+
+test "each --route is refused as the model says, or takes the model's place" (
+  drawn: List<AnyRow>,
+  tried: List<(Few, Tiny, Tiny, Trigger)>,
+) {
+  rows = without_bad_rows(usual_ranges + drawn)
+  loaded = load(spelled_table(rows))
+  var given = List<Route>()
+  for (line, core, priority, trigger) in tried {
+    if given.any(earlier => earlier.line == line) { continue }
+    next = Route { line, core, priority, trigger }
+    routed = overriding.apply(loaded, given + [next]) catch unusable {
+      fault = model_route_fault(rows, next) else panic("a good route was refused")
+      expect messages.describe_unusable(unusable) == "--route `{next.spelled()}`: {fault}"
+      continue
+    }
+
+    expect model_route_fault(rows, next) is none
+    given.push(next)
+    expect routed.rows.values() == model_overridden(rows, given)
+  }
 }

@@ -30,6 +30,29 @@ test "$(tail -n 1 listed.irq)" = '499999 0 7 level-high # row 4'
 "$PROGRAM" listed.irq --out listed.bin 2> err
 cmp limit.bin listed.bin
 
+# A --route isn't counted either, and nor does it make room for the route that it replaces.
+sed 's/^reserved 1000001-/reserved 1000002-/; s/^default .*/0-499999 0 7 level-high/' limit.irq > full.irq
+"$PROGRAM" full.irq --route '1000001 3 1 level-low' --route '0 3 1 level-low' 2> err
+test "$(tail -n 1 err)" = 'ok: 1,000,002 routes packed into 4875025 bytes and decoded exactly'
+echo 'default 0 7 level-high' >> full.irq
+code=0
+"$PROGRAM" full.irq --route '1000001 3 1 level-low' 2> err || code=$?
+test "$code" -eq 1
+grep -q '^full.irq: too many routes' err
+
+# Many of them are checked against many reserved rows without comparing every pair.
+awk 'BEGIN {
+  print "lines 0-0xffffffff\ncores 0-0\npriorities 0-0"
+  for (i = 0; i < 200000; i++) print "reserved", 2 * i
+}' > reserved.irq
+awk 'BEGIN { for (i = 0; i < 10000; i++) print "--route=" 2 * i + 1 " 0 0 level-low" }' > routes
+(
+  IFS='
+'
+  timeout 60 "$PROGRAM" reserved.irq $(cat routes) 2> err
+)
+test "$(tail -n 1 err)" = 'ok: 10,000 routes packed into 42515 bytes and decoded exactly'
+
 # Many wide rows that all overlap are answered without comparing every pair.
 awk 'BEGIN {
   print "lines 0-0xffffffff\ncores 0-0\npriorities 0-0"

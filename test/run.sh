@@ -75,7 +75,23 @@ if [ -c /dev/full ]; then
   test "$(grep -c '^ok: ' err)" = 0
 fi
 
+# A --route changes the blob and not the table, and the list packs to that blob without it.
 cp board.irq before.irq
+expect_exit 0 "$PROGRAM" board.irq --list --out tried.bin \
+  --route '40 0 1 edge-falling' --route='33 2 1 level-low'
+cmp board.irq before.irq
+mv out tried.irq
+printf '%s\n' 'lines 32-255' 'cores 0-2' 'priorities 1-7' '32 0 7 level-high # row 4' \
+  '33 2 1 level-low # --route' '255 2 1 level-low # row 6' '40 0 1 edge-falling # --route' \
+  | cmp - tried.irq
+"$PROGRAM" tried.irq --out /dev/stdout | cmp - tried.bin
+
+# A value that's missing, or isn't UTF-8, is refused like any other.
+for value in '' --list "$(printf '33 2 1 \377')"; do
+  expect_exit 2 "$PROGRAM" board.irq --route ${value:+"$value"}
+  head -n 1 err | grep -q '^irqpack: --route'
+done
+
 ln -s board.irq soft.bin
 ln board.irq hard.bin
 for link in soft.bin hard.bin; do
