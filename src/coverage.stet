@@ -1,9 +1,11 @@
-// Which lines the firmware finds in a blob. main.stet claims both of the `require`s below of every
-// blob that it checks or saves.
+// Which lines the firmware finds in a blob. For every blob that main.stet checks or saves, it
+// claims what these lemmas require of how that was made. `given` are the routes of --route.
 import cursor/low_bits { number_at }
-import ./format { is_blob_of, route_start }
+import ./format { has_route_at, is_blob_of, route_start }
+import ./overriding { is_overridden }
+import ./routes { Route }
 import ./routing { Table }
-import ./written { is_default, is_table_of, reserves }
+import ./written { avoid_reserved, is_default, is_table_of, reserves }
 
 // The line of the route at this position.
 spec fn line_at(blob: [u8], index: Int) -> Int? {
@@ -11,14 +13,34 @@ spec fn line_at(blob: [u8], index: Int) -> Int? {
   number_at(blob, route_start(blob, index), blob[4])
 }
 
-pub proof fn reserved_line_has_no_route(lines: [Str], source: Table, blob: [u8], line: u32) {
-  require is_table_of(lines, source), is_blob_of(source, blob)
+pub proof fn reserved_line_has_no_route(
+  lines: [Str],
+  written: Table,
+  given: [Route],
+  source: Table,
+  blob: [u8],
+  line: u32,
+) {
+  require is_table_of(lines, written),
+    avoid_reserved(lines, given),
+    is_overridden(written, given, source),
+    is_blob_of(source, blob)
   require any row in 1..=lines.size { reserves(lines, row, line) }
   claim every index: Int { line_at(blob, index) != Int(line) }
 }
 
-pub proof fn default_leaves_no_line_out(lines: [Str], source: Table, blob: [u8], line: u32) {
-  require is_table_of(lines, source), is_blob_of(source, blob)
+pub proof fn default_leaves_no_line_out(
+  lines: [Str],
+  written: Table,
+  given: [Route],
+  source: Table,
+  blob: [u8],
+  line: u32,
+) {
+  require is_table_of(lines, written),
+    avoid_reserved(lines, given),
+    is_overridden(written, given, source),
+    is_blob_of(source, blob)
   require any row in 1..=lines.size { is_default(lines, row) }
   require source.ranges.lines.has(line),
     every row in 1..=lines.size { not reserves(lines, row, line) }
@@ -31,4 +53,18 @@ pub proof fn default_leaves_no_line_out(lines: [Str], source: Table, blob: [u8],
 pub proof fn no_line_has_two_routes(source: Table, blob: [u8], one: Int, other: Int) {
   require is_blob_of(source, blob), one != other
   claim line_at(blob, one) is none or line_at(blob, one) != line_at(blob, other)
+}
+
+// A route whose line no --route names is at the same position as it is with no --route.
+pub proof fn other_routes_stay(
+  written: Table,
+  given: [Route],
+  source: Table,
+  blob: [u8],
+  index: Int,
+) {
+  require is_overridden(written, given, source), is_blob_of(source, blob)
+  require 0 <= index < written.rows.size
+  require every route in given { route.line != written.rows.values()[index].route.line }
+  claim has_route_at(blob, route_start(blob, index), written.rows.values()[index].route)
 }

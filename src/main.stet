@@ -8,10 +8,10 @@ import ./format
 import ./listing
 import ./loading { Problem }
 import ./messages
-import ./overriding
+import ./overriding { are_routes_of, is_overridden }
 import ./packing
 import ./routing { Table }
-import ./written { is_table_of }
+import ./written { avoid_reserved, is_table_of }
 
 // Packs an interrupt routing table, and checks that the firmware's decoder recovers every route.
 data Options {
@@ -109,19 +109,29 @@ fn is_standard_output(path: Path) -> Bool {
 fn run(options: Options) {
   // Only a table that was accepted is packed, and success waits for the check against that table.
   claim before packing.pack(packed) {
-    last loading.load returned loaded and identical(loaded.routed, packed)
+    last overriding.apply returned routed and identical(routed, packed)
   }
 
   claim before verify(checked, _) {
-    last loading.load returned loaded and identical(loaded.routed, checked)
+    last overriding.apply returned routed and identical(routed, checked)
   }
 
-  // That table is the one that's written in the file that was named.
+  // That table is the one that's written in the file that was named, but for each --route.
   claim before verify(checked, _) {
     any io.read(path, _) returned contents {
-      path == options.table_file.path() and is_table_of(contents.utf8_lossy().lines(), checked)
+      path == options.table_file.path()
+        and (last loading.load returned loaded
+          and last overriding.read_routes returned given
+          and is_table_of(contents.utf8_lossy().lines(), loaded.routed)
+          and are_routes_of(options.routes, given)
+          and avoid_reserved(contents.utf8_lossy().lines(), given)
+          and is_overridden(loaded.routed, given, checked)
+          and (not options.routes.is_empty() or identical(loaded.routed, checked)))
     }
   }
+
+  // The table isn't read until each --route is known to be one route, for a line of its own.
+  claim before io.read(_, _) { overriding.read_routes returned _ }
 
   // The blob that's checked follows FORMAT.md, whether or not it's then saved.
   claim before verify(checked, blob) { format.is_blob_of(checked, blob) }
@@ -149,7 +159,7 @@ fn run(options: Options) {
   // The list is of the table that passed the check, and comes after any save.
   claim before listing.print(listed) {
     options.list
-      and (last loading.load returned loaded and identical(loaded.routed, listed))
+      and (last overriding.apply returned routed and identical(routed, listed))
       and verify returned _
       and (options.out is none or save_blob returned _)
   }
@@ -238,6 +248,12 @@ fn main() -> u8 {
   claim if run returned _ { result == 0 }
   claim if verify failed _ { result == 3 }
   claim if loading.load failed _ { result == 1 }
+  claim if overriding.read_routes failed _ or overriding.apply failed _ {
+    result == 2
+      and packing.pack never called
+      and save_blob never called
+      and listing.print never called
+  }
 
   options = cli.read<Options>("irqpack") catch e { return cli.report(e) }
   file = options.table_file

@@ -1,7 +1,7 @@
 // Reads the values of --route, and puts their routes in a table that has been accepted.
-import ./loading { Loaded }
+import ./loading { Loaded, Reservation }
 import ./overlaps
-import ./routes { Range, Route }
+import ./routes { Range, Ranges, Route }
 import ./routing { Refusal, Row, Table }
 import ./syntax { Mistake, route_meant }
 
@@ -29,13 +29,19 @@ pub fn read_routes(values: [Text]) -> List<Route> fails Unusable {
   // Good values are never refused.
   claim if fails {
     any later, value in values {
-      route_meant(value) is none
-        or any earlier in values[..later] { route_meant(earlier)?.line == route_meant(value)?.line }
+      route_meant(value) is none or any earlier in 0..later {
+        route_meant(values[earlier])?.line == route_meant(value)?.line
+      }
     }
   }
 
   var routes = List<Route>(), lines = Set<u32>()
-  for value in values {
+  for index, value in values {
+    invariant are_routes_of(values[..index], routes) and have_own_lines(routes)
+    invariant every line: u32 {
+      lines.has(line) == any route in routes { route.line == line }
+    }
+
     route = syntax.parse_route(value) catch mistake { fail Unusable.unreadable(value, mistake) }
     if lines.has(route.line) { fail Unusable.given_twice(route.line) }
     lines.add(route.line)
@@ -45,22 +51,52 @@ pub fn read_routes(values: [Text]) -> List<Route> fails Unusable {
   routes
 }
 
+// `source` has these routes, and the written table's for every other line. The written lines keep
+// their places, and the new ones follow in order.
+pub spec fn is_overridden(written: Table, routes: [Route], source: Table) -> Bool {
+  lines = routes.map(route => route.line)
+  source.ranges == written.ranges
+    and (every route in routes {
+      source.rows.get(route.line) == Row { origin: :command_line, route }
+    })
+    and (every line: u32 {
+      lines.has(line) or source.rows.get(line) == written.rows.get(line)
+    })
+    and source.rows.keys() == written.rows.keys() + lines.filter(line => not written.rows.has(line))
+}
+
+spec fn is_usable(ranges: Ranges, reservations: [Reservation], route: Route) -> Bool {
+  ranges.allow(route)
+    and every reservation in reservations { not reservation.lines.has(route.line) }
+}
+
 pub fn apply(take loaded: Loaded, routes: [Route]) -> Table fails Unusable {
+  proved require have_own_lines(routes)
+  claim if succeeds { is_overridden(loaded.routed, routes, result) }
+  claim if succeeds and routes.is_empty() { identical(result, loaded.routed) }
+  claim succeeds
+    == every route in routes { is_usable(loaded.routed.ranges, loaded.reservations, route) }
+
+  spec written = loaded.routed
+  Loaded { routed, reservations } = take loaded
   reserved = overlaps.with_others(
     routes.map(route => Range.single(route.line)),
-    loaded.reservations.map(reservation => reservation.lines),
+    reservations.map(reservation => reservation.lines),
   )
 
-  var routed = take loaded.routed
+  var source = routed
   for index, route in routes {
-    routed.put(Row { origin: :command_line, route }) catch refusal {
+    invariant is_overridden(written, routes[..index], source)
+    invariant every done in routes[..index] { is_usable(written.ranges, reservations, done) }
+
+    source.put(Row { origin: :command_line, route }) catch refusal {
       fail Unusable.refused(route, refusal)
     }
 
     if reserved.get(index) is some(overlap) {
-      fail Unusable.reserved(route, loaded.reservations[overlap.first].row)
+      fail Unusable.reserved(route, reservations[overlap.first].row)
     }
   }
 
-  routed
+  source
 }

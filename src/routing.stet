@@ -48,6 +48,8 @@ pub fn Table.add(edit self, row: Row) fails Refusal {
 
 // The row takes the place of any that has its line, and otherwise comes last.
 pub fn Table.put(edit self, row: Row) fails Refusal {
+  claim succeeds == @ranges.allow(row.route)
+
   check_ranges(row.route, @ranges)
   @rows[row.route.line] = row
 }

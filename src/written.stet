@@ -54,6 +54,12 @@ pub spec fn reserves(lines: [Str], row: Int, line: u32) -> Bool {
   statement_in(lines, row) is some(:reserved(range)) and range.low <= line <= range.high
 }
 
+pub spec fn avoid_reserved(lines: [Str], routes: [Route]) -> Bool {
+  every route in routes {
+    every row in 1..=lines.size { not reserves(lines, row, route.line) }
+  }
+}
+
 pub spec fn is_written(lines: [Str], row: Row) -> Bool {
   row.origin is :row(number) and route_in(lines, number, row.route.line) == row.route
 }
