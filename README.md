@@ -13,6 +13,11 @@ Without `--out`, it only checks. `--out` may be a file, a pipe or /dev/stdout. A
 the check and any save have succeeded. That's itself a table, which packs to the same blob. It goes to standard output,
 so `--out` can't go there too.
 
+`--route "44 2 1 level-low"` routes a line for one run, without editing the table. Its value is spelled as a single row,
+with no comment, and it may be given once for each line. The route takes the place in the blob of any that the table
+gives that line. The others go at the end, in the order given. The list and a mismatch have `--route` in place of its
+row. The table has to be good as it's written, and the route has to be within its ranges and not for a reserved line.
+
 ## The table
     lines      32-255
     cores      0-2
@@ -40,15 +45,21 @@ the default may give 1,000,000 routes in all. Single rows are unlimited.
 |-|-|-|
 | 0 | Every route came back exactly | |
 | 1 | The table was rejected | `board.irq: row 9: line 33 is already listed in row 7` |
-| 2 | A wrong argument, a file that can't be read or saved, or a list that can't be written | `irqpack: "x": no such file or folder` |
+| 2 | A wrong argument or `--route`, a file that can't be read or saved, or a list that can't be written | `irqpack: "x": no such file or folder` |
 | 3 | The decoder disagrees, refuses the blob or panics on a route | ``board.irq: row 6: wrote `32 0 7 level-high`, but the decoder returned `32 1 7 level-high` `` |
 | 101 | The decoder crashed: it panicked anywhere else, aborted or exited | |
 
 ## How sure it is
 **Proved,** for any table and whatever the decoder answers:
-- The table that's checked is the one in the file. Every row is read, its ranges are the declared ones, and it has
-  every route that a row, a span or the default gives, with its row's number, in the order above, and no other.
-- A reserved line never has a route in the blob, and with a default every other declared line has exactly one.
+- But for each `--route`, the table that's checked is the one in the file. Every row is read, its ranges are the
+  declared ones, and it has every route that a row, a span or the default gives, with its row's number, in the order
+  above, and no other.
+- Each `--route` is in that table as it was given, in its line's old place or else at the end, in order. Every other
+  line keeps its route and its place.
+- A `--route` is refused just when it isn't one route, repeats a line, is out of range or is for a reserved line. The
+  first two are found before the table is read. The exit code is 2, and nothing is packed, saved or listed.
+- A reserved line never has a route in the blob, even by `--route`, and with a default every other declared line has
+  exactly one.
 - No table is packed that has a line twice, or a line, core or priority outside its ranges. Nor is one with a second
   default, or whose spans and default give over 1,000,000 routes.
 - A table is only rejected for problems that its text really has, in the rows that are named. Each one that's found is
@@ -56,9 +67,9 @@ the default may give 1,000,000 routes in all. Single rows are unlimited.
 - The blob follows FORMAT.md in every bit. That's proved against src/format.stet, which shares no code with the packer
   or the decoder.
 - A run succeeds only if the decoder, fed this blob, returned each of the table's routes once and nothing else.
-- When the routes are compared, each row that didn't come back exactly once is printed, under its own number. Each
-  answer that isn't one of the table's routes is printed too. The comparison finds no mismatch that isn't in the
-  answers.
+- When the routes are compared, each row that didn't come back exactly once is printed, under its own number or as
+  `--route`. Each answer that isn't one of the table's routes is printed too. The comparison finds no mismatch that
+  isn't in the answers.
 - The only file that's written is the table's blob, at `--out`, after it has passed that check and the decoder has
   closed. With `--out`, a run only prints "ok" or succeeds once it's saved. For an ordinary file, the bytes that
   are handed to Stet's library are that very blob.
@@ -67,9 +78,9 @@ the default may give 1,000,000 routes in all. Single rows are unlimited.
 
 **Where the proofs stop:**
 - `meaning` in src/syntax.stet and src/written.stet restate "The table" above, and src/format.stet restates FORMAT.md.
-  Only a reader can tell that they agree with those pages.
-- "Printed" means that the line is handed to the log, with `row N: ` after the file's name if it's about a row. The
-  rest of its wording isn't proved.
+  `route_meant` and `is_overridden` restate `--route`. Only a reader can tell that they agree with those pages.
+- "Printed" means that the line is handed to the log, with `row N: ` after the file's name if it's about a row, or
+  `--route: ` for a mismatch in one of those. The rest of its wording isn't proved.
 - Nothing is proved about the Rust code, so a correct blob isn't proved to pass. Nor is a run proved to end, or not to
   panic, and a crash may come before the report.
 - For a pipe, a device or a symbolic link, they follow the blob as far as `save_blob`. That it hands those same bytes to
@@ -84,7 +95,8 @@ decodes to the table.
   alike is rejected.
 - Which message a row with several faults gets, and that it has the lowest line and the first row. That's compared with
   a slow model on generated tables.
-- A run on what `--list` printed saves the very same blob. The list's spacing and its `# row` comments are right.
+- A refused `--route` gets a message, and which `--route` and which reason that gives.
+- A run on what `--list` printed saves the very same blob. The list's spacing and its comments are right.
 - `--list` recognizes an `--out` that's standard output.
 - Wide spans and reserved rows are answered quickly.
 - An answer is only called invalid if it's out of range, or the decoder panicked or crashed on it.
