@@ -1,0 +1,38 @@
+# Reviews
+
+## 2027-01-07, after `--route`
+One small bug, and no wrong blob.
+
+### What I tried, on the built program
+- 6,000 generated tables with up to four `--route`s, against a model written from README.md, FORMAT.md and NOTES.md. They
+  had spans, reserved rows, defaults, bad rows, CR LF, a byte order mark and numbers up to 2^32 - 1. Every exit code,
+  refusal, list and blob agreed, and each list packed to the same blob through a pipe.
+- Odd `--route` values: empty, signed, over 64 bits, with control characters, and other kinds of row.
+- Tables that are cut short, doubled, in UTF-16, behind a link or a pipe, or replaced during the run.
+- `--out` as the table by several names, links, descriptors, a full device, a file size limit, closed streams, and eight
+  runs at once.
+- 1,000,000 routes with 45,000 `--route`s (3 s), 3,000,000 single rows (7 s) and 1,000,000 bad rows (1 s).
+- A decoder that changes a route, strays out of range, panics or aborts, on a `--route` or in a table of 20,000 routes.
+
+### Bugs
+1. **Small: `--list` isn't refused when `--out` names its terminal as /dev/tty.**
+   - Input: at a terminal, with nothing redirected, `tmp/main TABLE --list --out /dev/tty`, for any good table.
+   - Right answer: exit code 2, and nothing written. NOTES.md refuses `--list` if `--out` is the same "device as standard
+     output, by any name".
+   - It did: wrote the blob and then the list to that terminal, as `IRT1…lines 32-255`, said "ok" and exited with 0.
+     Nothing is lost.
+
+### For the owner to decide
+None of these breaks a written rule.
+- **The list has no `reserved` rows, so a table made from it no longer protects those lines.** With `reserved 50-59` in
+  b.irq, `--route "50 0 1 level-low"` is refused. But `tmp/main b.irq --list > tried.irq`, and then that `--route` on
+  tried.irq, routes line 50 and says "ok". That matters if you keep a list as your table once a `--route` has worked.
+- **A `--route` for a reserved line is refused with 2,** which is NOTES.md's open question. I'd keep that.
+- **A failed run leaves the earlier blob at `--out`.** So after a build with `--route`, a failed build without it leaves
+  the trial route in the blob. Only the exit code and the message tell you.
+- **"ok" joins the blob if standard error goes to the same place,** as with `--out /dev/stdout > x.bin 2>&1` or
+  `--out /dev/stderr 2> x.bin`. A blob of 23 bytes became a file of 77, and the exit code was 0.
+- **The table is only protected from `--out` when the program opens it.** `cat b.irq | tmp/main /dev/stdin --out b.irq`
+  replaces it with the blob, and `tmp/main b.irq --list >> b.irq` appends the list to it. Both exit with 0.
+- **Forgetting the quotes,** as in `--route 44 2 1 level-low`, exits with 2 but says `too many arguments for TABLE`, and
+  doesn't mention `--route`.
