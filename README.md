@@ -51,25 +51,23 @@ the default may give 1,000,000 routes in all. Single rows are unlimited.
 
 ## How sure it is
 **Proved,** for any table and whatever the decoder answers:
-- But for each `--route`, the table that's checked is the one in the file. Every row is read, its ranges are the
-  declared ones, and it has every route that a row, a span or the default gives, with its row's number, in the order
-  above, and no other.
-- Each `--route` is in that table as it was given, in its line's old place or else at the end, in order. Every other
-  line keeps its route and its place.
-- A `--route` is refused just when it isn't one route, repeats a line, is out of range or is for a reserved line. The
-  first two are found before the table is read. The exit code is 2, and nothing is packed, saved or listed.
+- Without `--route`, the table that's checked is the one in the file. It has the declared ranges, and just the routes
+  that the rows, spans and default give, in the order above. Each route keeps its row's number.
+- Each `--route` replaces its line's route in the same place. If the line had none, it goes at the end, in the order
+  given. Every other line keeps its route and its place.
+- A `--route` is refused before the table is read if it isn't one route, or if another has the same line. Once the
+  table is accepted, it's refused if it's out of range or its line is reserved. The exit code is then 2, and nothing is
+  packed, saved or listed.
 - A reserved line never has a route in the blob, even by `--route`, and with a default every other declared line has
   exactly one.
 - No table is packed that has a line twice, or a line, core or priority outside its ranges. Nor is one with a second
   default, or whose spans and default give over 1,000,000 routes.
-- A table is only rejected for problems that its text really has, in the rows that are named. Each one that's found is
-  printed, and the exit code is 1.
+- Each problem that's found in a table is printed, and the exit code is 1.
 - The blob follows FORMAT.md in every bit. That's proved against src/format.stet, which shares no code with the packer
   or the decoder.
 - A run succeeds only if the decoder, fed this blob, returned each of the table's routes once and nothing else.
-- When the routes are compared, each row that didn't come back exactly once is printed, under its own number or as
-  `--route`. Each answer that isn't one of the table's routes is printed too. The comparison finds no mismatch that
-  isn't in the answers.
+- When the routes are compared, each one that didn't come back exactly once is reported, with its row's number or
+  `--route`. Anything else that the decoder returned is reported too. Every mismatch that's found really happened.
 - The only file that's written is the table's blob, at `--out`, after it has passed that check and the decoder has
   closed. With `--out`, a run only prints "ok" or succeeds once it's saved. For an ordinary file, the bytes that
   are handed to Stet's library are that very blob.
@@ -77,15 +75,19 @@ the default may give 1,000,000 routes in all. Single rows are unlimited.
   the blob's routes in order.
 
 **Where the proofs stop:**
-- `meaning` in src/syntax.stet and src/written.stet restate "The table" above, and src/format.stet restates FORMAT.md.
-  `route_meant` and `is_overridden` restate `--route`. Only a reader can tell that they agree with those pages.
-- "Printed" means that the line is handed to the log, with `row N: ` after the file's name if it's about a row, or
-  `--route: ` for a mismatch in one of those. The rest of its wording isn't proved.
+- A good table or `--route` should never be refused, and a good row should never be blamed. That's proved of the
+  functions that judge them. That the command gives those functions the right input, and refuses nothing good itself,
+  is only tested.
+- The proofs use this page and FORMAT.md restated as code, and only a reader can tell that the two agree. "The table" is
+  restated by src/written.stet and by `meaning` in src/syntax.stet, `--route` by `route_meant` and `is_overridden`, and
+  FORMAT.md by src/format.stet.
+- "Printed" and "reported" mean that a message is handed to the log. One about a bad row or a route that didn't come
+  back is proved to name that row or `--route`. The rest of its wording isn't proved.
 - Nothing is proved about the Rust code, so a correct blob isn't proved to pass. Nor is a run proved to end, or not to
   panic, and a crash may come before the report.
-- For a pipe, a device or a symbolic link, they follow the blob as far as `save_blob`. That it hands those same bytes to
-  Stet's library is only tested, and so is telling such an output from an ordinary file.
-- They rely on Stet's library for reading and saving files, for splitting text and for reading digits.
+- If `--out` is a pipe, a device or a symbolic link, the proofs follow the blob as far as `save_blob`. That it hands
+  those same bytes to Stet's library is only tested, and so is telling such an output from an ordinary file.
+- The proofs rely on Stet's library for reading and saving files, for splitting text and for reading digits.
 
 **Checked on every run:** each route is within the declared ranges as it comes back from the decoder, and the blob
 decodes to the table.
@@ -95,7 +97,7 @@ decodes to the table.
   alike is rejected.
 - Which message a row with several faults gets, and that it has the lowest line and the first row. That's compared with
   a slow model on generated tables.
-- A refused `--route` gets a message, and which `--route` and which reason that gives.
+- The message for a refused `--route` names the right one, and the right reason.
 - A run on what `--list` printed saves the very same blob. The list's spacing and its comments are right.
 - `--list` recognizes an `--out` that's standard output.
 - Wide spans and reserved rows are answered quickly.
