@@ -250,6 +250,51 @@ fn rejected(lines: [Str]) -> CommandResult {
   complaints(1, lines + ["the table was rejected, and nothing was packed"])
 }
 
+test "a span that starts in hexadecimal has to end in it" with scenarios {
+  (rows, message) = each(
+    ("reserved 0x20-40\ndefault 0 7 level-high\n", "row 4: lines `0x20-40`"),
+    ("32 0 7 level-high\n0x40-4f 1 3 edge-rising\n", "row 5: lines `0x40-4f`"),
+  )
+  with_table(header + rows, () => {
+    expect run_command("board.irq --list") == rejected(["{message} needs 0x at both ends"])
+  })
+}
+
+test "a declared range that starts in hexadecimal has to end in it" with scenarios {
+  with_table("lines 32-255\ncores 0x0-3\npriorities 1-7\n32 0 7 level-high\n", () => {
+    expect run_command("board.irq --list") == rejected([
+      "row 2: cores `0x0-3` needs 0x at both ends",
+      "a row `cores LOW-HIGH` has to declare the cores",
+    ])
+  })
+}
+
+test "a span or a range that starts in decimal may end in hexadecimal" with scenarios {
+  text = """
+    lines 32-0x24
+    cores 0x0-0x3
+    priorities 1-7
+    reserved 0x20-0x21
+    34-0x23 1 3 edge-rising
+    default 0 7 level-high
+    """
+  listed = """
+    lines 32-36
+    cores 0-3
+    priorities 1-7
+    34 1 3 edge-rising # row 5
+    35 1 3 edge-rising # row 5
+    36 0 7 level-high # row 6
+
+    """
+  with_table(text, () => {
+    expect run_command("board.irq --list") == CommandResult {
+      stdout: listed,
+      stderr: "ok: 3 routes packed into 20 bytes and decoded exactly\n",
+    }
+  })
+}
+
 test "a span is refused for its lowest listed line, even if a bad row lists it" with scenarios {
   rows = "46 0 1 level-low\n44-45 9 1 level-low\n44 0 1 level-low\n40-47 1 3 edge-rising\n"
   with_table(header + rows, () => {
