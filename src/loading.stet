@@ -6,9 +6,9 @@ import ./routes { Field, Range, Ranges, Settings }
 import ./routing { Refusal, Row, Table }
 import ./syntax { Mistake, meaning }
 import ./written {
-  bulk_routes, declares, has_route, is_declared, is_default, is_defaulted, is_in_order, is_in_table,
-  is_left, is_setting, is_table_of, is_written, mentions, reserves, route_in, span_size,
-  statement_in,
+  bulk_routes, declares, has_clear_bases, has_route, is_declared, is_default, is_defaulted,
+  is_in_order, is_in_table, is_left, is_setting, is_table_of, is_written, mentions, reserves,
+  route_in, span_size, statement_in,
 }
 
 // This limit is on the routes that spans and the default give. Single rows aren't counted.
@@ -98,6 +98,9 @@ pub spec fn are_reservations_of(lines: [Str], reservations: [Reservation]) -> Bo
 pub fn load(text: Str) -> Loaded fails Rejected {
   claim if succeeds { is_table_of(text.lines(), result.routed) }
   claim if succeeds { are_reservations_of(text.lines(), result.reservations) }
+  claim if succeeds {
+    every line in text.lines() { has_clear_bases(line) }
+  }
 
   // The routes are in the order that they were written, but for the default's, which come last.
   // A row's routes are ascending.
@@ -150,6 +153,11 @@ pub fn load(text: Str) -> Loaded fails Rejected {
   routed = expand(draft.blocks + defaulted, ranges)
   proof table_is_right(lines, read, gaps, routed)
   proof order_is_right(lines, read, gaps, routed)
+  prove every at, line in lines { has_clear_bases(line) } by {
+    prove is_in_table(lines, at + 1, routed)
+    bases_are_clear(line)
+  }
+
   Loaded { routed, reservations: draft.reservations }
 }
 

@@ -92,6 +92,7 @@ pub spec fn trigger_meant(word: [u8]) -> Trigger? {
 
 pub spec fn range_meant(word: [u8]) -> Range? {
   dash = try word.find('-')
+  if word.starts_with("0x") and not word[dash + 1..].starts_with("0x") { return none }
   low = try number_meant(word[..dash])
   high = try number_meant(word[dash + 1..])
   if low > high { none } else { Range { low, high } }

@@ -11,6 +11,16 @@ pub spec fn is_table_of(lines: [Str], source: Table) -> Bool {
     and (every field: Field { is_declared(lines, field, source.ranges.range(field)) })
 }
 
+// No word of the row, whatever kind it is, starts in hexadecimal and goes on after a dash in what
+// could be either base. This doesn't go by `meaning`, so a slip there can't hide such a word.
+pub spec fn has_clear_bases(line: [u8]) -> Bool {
+  every word in line.cut('#').0.word_list() {
+    if word.starts_with("0x") and word.find('-') is some(dash) {
+      word[dash + 1..].starts_with("0x")
+    }
+  }
+}
+
 pub spec fn is_in_table(lines: [Str], number: Int, source: Table) -> Bool {
   match statement_in(lines, number) {
     none => false

@@ -274,3 +274,10 @@ proof fn order_is_right(lines: [Str], draft: Draft, defaulted: [Block], source: 
   prove every block in draft.blocks { block.row != last and not is_default(lines, block.row) }
   prove are_in_order(last, draft.blocks + defaulted)
 }
+
+proof fn bases_are_clear(line: [u8]) {
+  require meaning(line) is not none
+  claim has_clear_bases(line)
+
+  unfold meaning(line)
+}
