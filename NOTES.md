@@ -20,8 +20,9 @@
 9. A reserved line never has a route in a blob, even by `--route`, and with a default every other declared line has
    exactly one.
 10. What `--list` prints is itself a table, which packs to the very same blob with no `--route`.
-11. Without `--route`, a table that was accepted before gives the same blob, as quickly.
+11. Without `--route`, any table that's still accepted gives the same blob as before, as quickly.
 12. A `--route` changes no other line's route, nor their order, nor the table's file.
+13. No table is accepted with a span or range that starts in hexadecimal and ends in decimal.
 
 ## Other rules
 - Any kind of row may be anywhere in the file, and a table may have no routes.

@@ -32,6 +32,9 @@ Declare each of the three ranges once. Both ends are included. Numbers are decim
 in 32 bits. A trigger is `edge-rising`, `edge-falling`, `level-high` or `level-low`. A *row* is a line of the file.
 Rows end with LF or CR LF, and a comment can't hold any other kind of line break.
 
+A range or a span that starts in hexadecimal needs `0x` at both ends, since `0x20-40` could end at 40 or at 0x40. So
+`0x0-3`, `0x20-255` and `0x20-4f` are rows that can't be read. One that starts in decimal, as `0-0xff` does, is good.
+
 | Row | What it does |
 |-|-|
 | `40-47 1 3 edge-rising` | A *span* routes each of its lines. It's spelled like a declared range, so `40-40` is allowed and `47-40` isn't |
@@ -62,6 +65,7 @@ the default may give 1,000,000 routes in all. Single rows are unlimited.
   exactly one.
 - No table is packed that has a line twice, or a line, core or priority outside its ranges. Nor is one with a second
   default, or whose spans and default give over 1,000,000 routes.
+- No table is accepted with a span, a reserved span or a declared range that starts with `0x` and ends without it.
 - Each problem that's found in a table is printed, and the exit code is 1.
 - The blob follows FORMAT.md in every bit. That's proved against src/format.stet, which shares no code with the packer
   or the decoder.

@@ -199,7 +199,7 @@ test "whatever fails, the file has the old blob or the new one" with scenarios {
 }
 
 test "--list prints the declarations and the routes in decimal" with scenarios {
-  with_table("0xff\t2  01 level-low # power\npriorities 1-7\ncores 0-2\nlines 0x20-255", () => {
+  with_table("0xff\t2  01 level-low # power\npriorities 1-7\ncores 0-2\nlines 0x20-0xff", () => {
     expect run_command("board.irq --list") == CommandResult {
       stdout: "lines 32-255\ncores 0-2\npriorities 1-7\n255 2 1 level-low # row 1\n",
       stderr: "ok: 1 route packed into 17 bytes and decoded exactly\n",

@@ -62,6 +62,7 @@ fn describe_mistake(mistake: Mistake) -> Text {
     :bad_number(field, word) => "{field.name} `{word}` isn't a number {numbers}"
     :bad_range(field, word) =>
       "{field.plural} `{word}` isn't LOW-HIGH, with numbers {numbers} and the lower first"
+    :mixed_bases(field, word) => "{field.plural} `{word}` needs 0x at both ends"
     :bad_trigger(word) => {
       choices = Trigger.all.map(trigger => trigger.word).join(", ")
       "trigger `{word}` isn't one of {choices}"

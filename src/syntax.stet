@@ -31,6 +31,7 @@ pub type Mistake =
   | not_one_route
   | bad_number(Field, word: Text)
   | bad_range(Field, word: Text)
+  | mixed_bases(Field, word: Text)
   | bad_trigger(word: Text)
 
 // What a row says according to README.md, or none if it isn't a valid row. This and the spec
@@ -126,7 +127,7 @@ pub fn parse_row(text: Str) -> Statement fails Mistake {
     )
     [plural, word] => {
       field = Field.all.first_where(known => known.plural == plural) else fail Mistake.bad_shape
-      :declaration(field, parse_range(word) else fail Mistake.bad_range(field, word))
+      :declaration(field, parse_range(field, word))
     }
     ["default", core, priority, trigger] => :default(parse_settings(core, priority, trigger))
     [lines, core, priority, trigger] => if parse_number(lines) is some(line) {
@@ -144,7 +145,7 @@ pub fn parse_route(value: Str) -> Route fails Mistake {
   if value.has('#') or value.has('\r') or value.has('\n') { fail Mistake.not_one_route }
   [first, core, priority, trigger] = value.words().list() else fail Mistake.not_one_route
   line = parse_number(first) else {
-    if first == "default" or parse_range(first) is not none { fail Mistake.not_one_route }
+    if first == "default" or parse_ends(first) is not none { fail Mistake.not_one_route }
     fail Mistake.bad_number(:line, first)
   }
 
@@ -161,10 +162,8 @@ fn line_break_in(comment: Str) -> LineBreak? {
 fn parse_span(word: Str) -> Range {
   claim if succeeds { range_meant(word) == result } else { range_meant(word) is none }
 
-  parse_range(word) else {
-    if parse_number(word.cut('-').0) is none { fail Mistake.bad_number(:line, word) }
-    fail Mistake.bad_range(:line, word)
-  }
+  if parse_number(word.cut('-').0) is none { fail Mistake.bad_number(:line, word) }
+  parse_range(:line, word)
 }
 
 fn parse_settings(core: Str, priority: Str, trigger: Str) -> Settings {
@@ -185,9 +184,20 @@ fn parse_trigger(word: Str) -> Trigger {
   Trigger.all.first_where(trigger => trigger.word == word) else fail Mistake.bad_trigger(word)
 }
 
-fn parse_range(word: Str) -> Range? {
-  claim result == range_meant(word)
+fn parse_range(field: Field, word: Str) -> Range {
+  claim if succeeds { range_meant(word) == result } else { range_meant(word) is none }
 
+  if mixes_bases(word) { fail Mistake.mixed_bases(field, word) }
+  parse_ends(word) else fail Mistake.bad_range(field, word)
+}
+
+// A datasheet writes 0x20 to 0x40 as `0x20-40`, so nobody can tell which base such an end is in.
+fn mixes_bases(word: Str) -> Bool {
+  (first, some(last)) = word.cut('-') else return false
+  first.starts_with("0x") and parse_number(first) is not none and not last.starts_with("0x")
+}
+
+fn parse_ends(word: Str) -> Range? {
   (first, last) = word.cut('-')
   low = try parse_number(first)
   high = try parse_number(try last)

@@ -25,7 +25,7 @@ test "a number that has a sign or doesn't fit in 32 bits is refused" {
 }
 
 test "a declaration gives a range from low to high" {
-  expect parse_row("lines 0x20-255") == :declaration(:line, Range { low: 32, high: 255 })
+  expect parse_row("lines 0x20-0xff") == :declaration(:line, Range { low: 32, high: 255 })
   expect parse_row("cores 0-0") == :declaration(:core, Range { low: 0, high: 0 })
   expect parse_row("priorities 1-7") == :declaration(:priority, Range { low: 1, high: 7 })
 
@@ -65,6 +65,31 @@ test "a span is spelled like a declared range" {
   expect parse_row("{word} 1 3 level-high") fails Mistake.bad_range(:line, word)
 }
 
+test "only a decimal start may have an end without 0x" (one: u32, other: u32) {
+  (low, high) = (min(one, other), max(one, other))
+  settings = route(0, 1, 3).settings()
+  (shape, field, statement) = each(
+    ("lines ENDS", Field.line, Statement.declaration(:line, Range { low, high })),
+    ("cores ENDS", Field.core, Statement.declaration(:core, Range { low, high })),
+    ("priorities ENDS", Field.priority, Statement.declaration(:priority, Range { low, high })),
+    ("reserved ENDS", Field.line, Statement.reserved(Range { low, high })),
+    ("ENDS 1 3 level-high", Field.line, Statement.span(Range { low, high }, settings)),
+  )
+  for word in ["{low}-{high}", "{low}-0x{high.hex(1)}", "0x{low.hex(1)}-0x{high.hex(1)}"] {
+    expect parse_row(shape.replace("ENDS", word)) == statement
+  }
+
+  for end in ["{other}", other.hex(1)] {
+    word = "0x{one.hex(1)}-{end}"
+    expect parse_row(shape.replace("ENDS", word)) fails Mistake.mixed_bases(field, word)
+  }
+}
+
+test "a range that's wrong in another way isn't said to need 0x" {
+  word = each("0x3", "0x3-0x2", "0x0-0x", "0xg-3", "0x100000000-3", "0-f")
+  expect parse_row("cores {word}") fails Mistake.bad_range(:core, word)
+}
+
 test "a line or a span can be reserved" {
   expect parse_row("reserved 0x32") == :reserved(Range { low: 50, high: 50 })
   expect parse_row("reserved 50-59") == :reserved(Range { low: 50, high: 59 })
@@ -88,8 +113,15 @@ test "a route by itself is spelled as in a single row" {
 }
 
 test "no other kind of row is a route by itself" {
-  value =
-    each("", "44 2 1", "44-44 2 1 level-low", "default 2 1 level-low", "reserved 44", "cores 0-3")
+  value = each(
+    "",
+    "44 2 1",
+    "44-44 2 1 level-low",
+    "0x2c-44 2 1 level-low",
+    "default 2 1 level-low",
+    "reserved 44",
+    "cores 0-3",
+  )
   expect parse_route(value) fails Mistake.not_one_route
 }
 
