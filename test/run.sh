@@ -45,6 +45,39 @@ cp before.img firmware.img
 expect_exit 2 "$PROGRAM" board.irq --out /dev/fd/3 3>> firmware.img
 cmp before.img firmware.img
 
+# "ok" never joins the blob, whichever name --out has for standard error's file or pipe.
+ln -s /dev/stderr stderr.bin
+for name in /dev/stdout /dev/stderr /dev/fd/1 /dev/fd/2 /dev/fd/3 stdout.bin stderr.bin; do
+  "$PROGRAM" board.irq --out "$name" > both.bin 2>&1 3>&1
+  cmp board.bin both.bin
+  { "$PROGRAM" board.irq --out "$name" 2>&1 3>&1 || echo "$?"; } | cmp - board.bin
+done
+cp before.img firmware.img
+"$PROGRAM" board.irq --out /dev/stdout >> firmware.img 2>&1
+cat before.img board.bin | cmp - firmware.img
+"$PROGRAM" board.irq --out /dev/stdout > both.bin 2> both.bin
+cmp board.bin both.bin
+timeout 20 cat pipe > piped.bin &
+"$PROGRAM" board.irq --out pipe 2> pipe
+wait
+cmp board.bin piped.bin
+
+# A save replaces the file, so only a second name for the old one would show that "ok" went there.
+ln both.bin replaced.bin
+"$PROGRAM" board.irq --out both.bin 2> both.bin
+cmp board.bin both.bin
+test ! -s replaced.bin
+
+# The list and a failure are still printed then, and so is "ok" if the blob goes elsewhere.
+expect_exit 0 "$PROGRAM" board.irq --list --out /dev/stderr
+cmp board.bin err
+expect_text out '255 2 1 level-low # row 6'
+expect_exit 1 "$PROGRAM" before.img --out /dev/stderr
+expect_text err 'the table was rejected'
+expect_exit 0 "$PROGRAM" board.irq --out /dev/stdout
+cmp board.bin out
+expect_text err 'ok: 3 routes'
+
 # A link stays a link, and a misspelled device isn't made into a file.
 echo old > linked.bin
 ln -s linked.bin link.bin
