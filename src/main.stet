@@ -106,6 +106,9 @@ fn is_standard_output(path: Path) -> Bool {
   path.display() is "/dev/stdout" | "/dev/fd/1" or io.is_same_file(path, "/dev/stdout")
 }
 
+// A claim can't spell out a path.
+fn standard_error() -> Path { "/dev/stderr" }
+
 fn run(options: Options) {
   // Only a table that was accepted is packed, and success waits for the check against that table.
   claim before packing.pack(packed) {
@@ -170,6 +173,17 @@ fn run(options: Options) {
   // The blob and the list never share standard output.
   claim before save_blob(path, _) { not options.list or is_standard_output(path) returned false }
 
+  // --out gets the blob once, and no message. That's the only reason to leave out "ok".
+  claim save_blob.calls.size <= 1
+  claim before Log.line(_) {
+    if options.out is some(out) { io.is_same_file(out.path(), standard_error()) returned false }
+  }
+
+  claim if succeeds {
+    Log.line called
+      or (options.out is some(out) and io.is_same_file(out.path(), standard_error()) returned true)
+  }
+
   overrides = overriding.read_routes(options.routes)
   if options.out is some(out) and io.is_same_file(out.path(), options.table_file.path()) {
     fail OutputIsTable {}
@@ -220,6 +234,12 @@ fn report_mismatches(file: cli.File, mismatches: [Mismatch]) {
 fn main() -> u8 {
   // The only other way to exit with 0 is a request such as --help.
   claim if result == 0 { run returned _ or cli.report called }
+
+  // Nothing is printed around a run that succeeds, so its own claims cover all that reaches --out.
+  claim before run(_) { Log.line never called and run never called }
+  claim after run(_) returned _ { Log.line never called }
+  claim never uses Stdout except [run, cli.read, cli.report]
+  claim never uses Stderr
 
   // Each problem and each mismatch that's found is printed.
   claim after loading.load(_) failed rejected {
