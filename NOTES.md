@@ -23,6 +23,7 @@
 11. Without `--route`, any table that's still accepted gives the same blob as before, as quickly.
 12. A `--route` changes no other line's route, nor their order, nor the table's file.
 13. No table is accepted with a span or range that starts in hexadecimal and ends in decimal.
+14. A run that succeeds has given `--out` the checked blob, and nothing else.
 
 ## Other rules
 - Any kind of row may be anywhere in the file, and a table may have no routes.

@@ -193,6 +193,9 @@ fn run(options: Options) {
     fail OutputIsList {}
   }
 
+  // This is asked before the save, which may put a new file in place of the one that's shared.
+  shares_standard_error = options.out is some(out) and io.is_same_file(out.path(), standard_error())
+
   // Bytes that aren't UTF-8 are harmless in a comment, and anywhere else the row is refused.
   as_written = loading.load(io.read(options.table_file.path()).utf8_lossy())
   source = overriding.apply(as_written, overrides)
@@ -201,7 +204,8 @@ fn run(options: Options) {
   if options.out is some(out) { save_blob(out.path(), blob) }
   if options.list { listing.print(source) }
 
-  // This goes to standard error, so that it can't follow a blob that's saved to /dev/stdout.
+  // The summary goes to standard error, and is left out if it would follow the blob there.
+  if shares_standard_error { return }
   routes = source.rows.size.with_noun("route", "routes")
   Log.line(system.unquoted_line("ok: {routes} packed into {blob.size} bytes and decoded exactly"))
 }
