@@ -87,6 +87,30 @@ cmp linked.bin board.bin
 expect_exit 2 "$PROGRAM" board.irq --out /dev/fd/stdout
 expect_text err "it's a pipe or a device"
 
+# Every character device but the null device is refused, by its name or through a link. The table is
+# missing, so no device is written to even if this fails.
+expect_device_refused() {
+  expect_exit 2 "$PROGRAM" missing --out "$1"
+  echo 'irqpack: --out is a terminal or another character device' | diff - err
+}
+for device in /dev/*; do
+  if [ -L "$device" ] || [ ! -c "$device" ] || [ "$device" = /dev/null ]; then continue; fi
+  ln -sf "$device" device.bin
+  expect_device_refused "$device"
+  expect_device_refused device.bin
+done
+expect_device_refused /dev/fd/3 3> /dev/zero
+
+# That comes before a bad table too. The null device gets as far as the table, by any name.
+expect_exit 2 "$PROGRAM" before.img --out /dev/zero
+expect_text err 'another character device'
+ln -s /dev/null null.bin
+for name in /dev/null null.bin /dev/fd/3; do
+  expect_exit 1 "$PROGRAM" before.img --out "$name" 3> /dev/null
+done
+"$PROGRAM" board.irq --out /dev/stdout > /dev/null 2> err
+expect_text err 'ok: 3 routes'
+
 # The list is a table for the same blob, and it can be printed while the blob goes to another pipe.
 "$PROGRAM" board.irq --list --out /dev/fd/3 3>&1 > listed.irq | cmp - board.bin
 "$PROGRAM" listed.irq --out /dev/stdout | cmp - board.bin
