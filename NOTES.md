@@ -50,7 +50,10 @@
 - `--out /dev/fd/3` is refused if that's a file that isn't empty. To append a blob, use `--out /dev/stdout >> FILE`. If
   standard output is a pipe whose reader has gone, the run ends quietly with 141.
 - `--list` is refused, before the table is read, if `--out` is the same file, pipe or device as standard output, by any
-  name. The list comes after the save and before "ok". If it can't be written, the run fails but the blob stays saved.
+  name. /dev/tty counts as a device of its own, and is refused as a terminal. The list comes after the save and before
+  "ok". If it can't be written, the run fails but the blob stays saved.
+- An `--out` that's wrong in several ways is refused for the first of these: it's the table; it's where the list goes;
+  it's a character device. A `--route` that isn't one route or repeats a line comes before them all.
 - A `--route` can't hold a `#`, a CR or an LF, even at its end. Otherwise it may have any spacing that a row may.
 - Only one `--route` that can't be used is reported. That's the first that isn't one route or repeats a line, or else,
   once the table is accepted, the first that's out of range or reserved. Its line, core and priority are checked in that

@@ -7,8 +7,11 @@ Build it with `stet build`, which needs cargo. Keep the folder tmp/main.foreign 
     $ tmp/main examples/board.irq --out tmp/board.bin
     ok: 3 routes packed into 21 bytes and decoded exactly
 
-Without `--out`, it only checks. `--out` may be a file, a pipe or /dev/stdout. All messages go to standard error.
-If the blob goes to that same file or pipe, as with `--out /dev/stdout > x.bin 2>&1`, the "ok" line is left out.
+Without `--out`, it only checks. `--out` may be a file, a pipe, /dev/stdout or /dev/null. If it leads to a terminal or
+any other character device, which could change the blob, it's refused before the table is read.
+
+All messages go to standard error. If the blob goes to that same file or pipe, as with `--out /dev/stdout > x.bin 2>&1`,
+the "ok" line is left out.
 
 `--list` prints the three declarations and then every route in the blob's order, as `33 1 3 edge-rising # row 7`, once
 the check and any save have succeeded. That's itself a table, which packs to the same blob. It goes to standard output,

@@ -1,5 +1,6 @@
 // irqpack TABLE [--out BLOB] [--list] [--route ROUTE]...
 import cli
+import file_details
 import io
 import system
 import ./comparing { Mismatch, is_exact, is_full_report, names }
@@ -43,6 +44,7 @@ claim never uses files except [files.read, save_blob]
 
 data OutputIsTable {}
 data OutputIsList {}
+data OutputIsDevice {}
 
 // The decoder is left open until what was found is printed, so that a crash can't hide it.
 data Mismatched { mismatches: List<Mismatch>, firmware: Decoder }
@@ -104,6 +106,18 @@ fn save_blob(path: Path, blob: [u8]) {
 // The library prints for these two names, even on a machine that has no such files.
 fn is_standard_output(path: Path) -> Bool {
   path.display() is "/dev/stdout" | "/dev/fd/1" or io.is_same_file(path, "/dev/stdout")
+}
+
+// A character device may change what it's given, as a terminal does to each line feed. The null
+// device is let through, and is known by its numbers, since it can have more than one file.
+fn is_refused_device(path: Path) -> Bool {
+  device_numbers(path) is some(numbers) and device_numbers("/dev/null") != numbers
+}
+
+// These are the major and minor numbers, or none if the path doesn't lead to a character device.
+fn device_numbers(path: Path) -> (Int, Int)? {
+  found = try file_details.metadata(path, follow: true)
+  if found.kind is :char_device { (found.major, found.minor) } else { none }
 }
 
 // A claim can't spell out a path.
@@ -173,6 +187,13 @@ fn run(options: Options) {
   // The blob and the list never share standard output.
   claim before save_blob(path, _) { not options.list or is_standard_output(path) returned false }
 
+  // No table is read, and no blob is saved, for an --out that could change the blob.
+  claim before io.read(_, _) {
+    if options.out is some(out) { is_refused_device(out.path()) returned false }
+  }
+
+  claim before save_blob(path, _) { is_refused_device(path) returned false }
+
   // --out gets the blob once, and no message. That's the only reason to leave out "ok".
   claim save_blob.calls.size <= 1
   claim before Log.line(_) {
@@ -192,6 +213,8 @@ fn run(options: Options) {
   if options.list and options.out is some(out) and is_standard_output(out.path()) {
     fail OutputIsList {}
   }
+
+  if options.out is some(out) and is_refused_device(out.path()) { fail OutputIsDevice {} }
 
   // This is asked before the save, which may put a new file in place of the one that's shared.
   shares_standard_error = options.out is some(out) and io.is_same_file(out.path(), standard_error())
@@ -287,6 +310,8 @@ fn main() -> u8 {
       OutputIsTable(_) => io.report(exit_file_error, "irqpack: --out would overwrite the table")
       OutputIsList(_) =>
         io.report(exit_file_error, "irqpack: --list and --out can't both use standard output")
+      OutputIsDevice(_) =>
+        io.report(exit_file_error, "irqpack: --out is a terminal or another character device")
       overriding.Unusable(unusable) => io.report(
         exit_bad_route,
         "irqpack: {system.unquoted_line(messages.describe_unusable(unusable))}",

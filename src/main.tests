@@ -165,6 +165,15 @@ test "--out saves the blob" with scenarios {
   })
 }
 
+test "standard output gets the blob as it is, even a line feed" with scenarios {
+  with_table("lines 0-255\ncores 0-3\npriorities 0-7\n10 0 7 level-high\n", () => {
+    expect run_command("board.irq --out /dev/stdout") == CommandResult {
+      stdout: "IRT1\u{8}\u{2}\u{3}\u{1}" + "\u{0}".repeat(7) + "\n\\",
+      stderr: "ok: 1 route packed into 17 bytes and decoded exactly\n",
+    }
+  })
+}
+
 test "a rejected table or a mismatch leaves the old blob alone" with scenarios {
   Firmware.feed.answer_next(0)  // The decoder finds no routes.
   with_table(board, () => {
