@@ -193,6 +193,22 @@ test "the blob can't replace the table" with scenarios {
   })
 }
 
+test "a second --out is refused before the table is read" with scenarios {
+  first = each("-o a.bin", "--out a.bin")
+  second = each("-o ", "-o", "--out ", "--out=") + each("c.bin", "a.bin")
+  with_table(board, () => {
+    write_file("a.bin", "old")
+    for table_file in ["board.irq", "missing.irq"] {
+      outcome = run_command("{table_file} --list {first} {second}")
+      expect outcome.exit_code == 2 and outcome.stdout == ""
+      expect outcome.stderr.contains("given twice")
+    }
+
+    expect read_file("a.bin") == "old"
+    expect read_file_bytes("c.bin") is none
+  })
+}
+
 test "a blob that can't be saved isn't a success" with scenarios {
   with_table(board, () => {
     outcome = run_command("board.irq --out nowhere/board.bin")
