@@ -8,7 +8,7 @@ Build it with `stet build`, which needs cargo. Keep the folder tmp/main.foreign 
     ok: 3 routes packed into 21 bytes and decoded exactly
 
 Without `--out`, it only checks. `--out` may be a file, a pipe, /dev/stdout or /dev/null. If it leads to a terminal or
-any other character device, which could change the blob, it's refused before the table is read.
+any other character device, which could change the blob, it's refused before the table is read. So is a second `--out`.
 
 All messages go to standard error. If the blob goes to that same file or pipe, as with `--out /dev/stdout > x.bin 2>&1`,
 the "ok" line is left out.

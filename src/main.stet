@@ -302,7 +302,7 @@ fn main() -> u8 {
       and listing.print never called
   }
 
-  options = cli.read<Options>("irqpack") catch e { return cli.report(e) }
+  options = cli.read<Options>("irqpack", reject_repeats: true) catch e { return cli.report(e) }
   file = options.table_file
   run(options) catch failure {
     return match take failure {
