@@ -553,6 +553,20 @@ test "a --route that isn't one route, or repeats a line, is refused before the t
   })
 }
 
+test "a --route without its quotes is told to add them" with scenarios {
+  arguments =
+    each("board.irq --list --route 45 0 1 level-high", "--route 45 0 1 level-high board.irq")
+  with_table(header + "40-47 1 3 edge-rising\n", () => {
+    expect run_command(arguments) == CommandResult {
+      exit_code: 2,
+      stderr: "irqpack: too many arguments for TABLE: expected 1 (see --help)\n"
+        + "irqpack: quote each route, as in --route \"44 2 1 level-low\"\n",
+    }
+
+    expect not run_command("board.irq --route").stderr.contains("quote")
+  })
+}
+
 test "a bad table is rejected as it's written, whatever a --route would do" with scenarios {
   value = each("44 2 1 level-low", "44 4 1 level-low")
   with_table(header + "44 9 3 edge-rising\n", () => {
