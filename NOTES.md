@@ -54,6 +54,7 @@
   "ok". If it can't be written, the run fails but the blob stays saved.
 - An `--out` that's wrong in several ways is refused for the first of these: it's the table; it's where the list goes;
   it's a character device. A `--route` that isn't one route or repeats a line comes before them all.
+- Whenever there are too many arguments, a second line says to quote each route.
 - A `--route` can't hold a `#`, a CR or an LF, even at its end. Otherwise it may have any spacing that a row may.
 - Only one `--route` that can't be used is reported. That's the first that isn't one route or repeats a line, or else,
   once the table is accepted, the first that's out of range or reserved. Its line, core and priority are checked in that

@@ -302,7 +302,15 @@ fn main() -> u8 {
       and listing.print never called
   }
 
-  options = cli.read<Options>("irqpack", reject_repeats: true) catch e { return cli.report(e) }
+  options = cli.read<Options>("irqpack", reject_repeats: true) catch e {
+    exit_code = cli.report(e)
+    if e.reason is :too_many {
+      Log.line("irqpack: quote each route, as in --route \"44 2 1 level-low\"")
+    }
+
+    return exit_code
+  }
+
   file = options.table_file
   run(options) catch failure {
     return match take failure {
