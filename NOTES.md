@@ -1,9 +1,7 @@
 # Notes
 
 ## Open questions
-- Should `--route` be able to route a reserved line? Its ticket adds a route for any line that the table gives none, and
-  doesn't mention `reserved`. That would break rule 9, so such a `--route` is refused with 2, as in
-  `line 50 is reserved in row 7`.
+None.
 
 ## Rules that must always hold
 1. A table that lists a line twice is rejected before anything is packed.
@@ -41,6 +39,7 @@
 - Rows end with LF or CR LF. Any other line break could hide a route in a comment. So a lone CR is rejected anywhere,
   and so is a comment that holds a vertical tab, a form feed, or the UTF-8 for U+0085, U+2028 or U+2029. Otherwise a
   comment may be in any ASCII-based encoding.
+- `needs 0x at both ends` is the message even if the end is also missing, too large or below the start.
 - A decoded route that's out of range is reported by its position and not its values, after a stack trace of the guard
   that stopped it. The row that it should have matched is reported too, and the other routes are still checked.
 - A decoder that crashes as it's closed ends the run with 101, even if every route had come back. Any mismatches, or its
@@ -49,6 +48,7 @@
   itself.
 - `--out /dev/fd/3` is refused if that's a file that isn't empty. To append a blob, use `--out /dev/stdout >> FILE`. If
   standard output is a pipe whose reader has gone, the run ends quietly with 141.
+- To discard the blob, name /dev/null itself. Through a link or /dev/fd/3, the save fails with 2, after the check.
 - `--list` is refused, before the table is read, if `--out` is the same file, pipe or device as standard output, by any
   name. /dev/tty counts as a device of its own, and is refused as a terminal. The list comes after the save and before
   "ok". If it can't be written, the run fails but the blob stays saved.

@@ -17,6 +17,9 @@ the "ok" line is left out.
 the check and any save have succeeded. That's itself a table, which packs to the same blob. It goes to standard output,
 so `--out` can't go there too.
 
+**The list has no `reserved` rows.** If you keep it as your table, those lines are no longer protected from a new row, a
+default or a `--route`, so copy the `reserved` rows into it.
+
 `--route "44 2 1 level-low"` routes a line for one run, without editing the table. Its value is spelled as a single row,
 with no comment, and it may be given once for each line. The route takes the place in the blob of any that the table
 gives that line. The others go at the end, in the order given. The list and a mismatch have `--route` in place of its
@@ -34,7 +37,7 @@ row. The table has to be good as it's written, and the route has to be within it
 
 Declare each of the three ranges once. Both ends are included. Numbers are decimal, or hexadecimal after `0x`, and fit
 in 32 bits. A trigger is `edge-rising`, `edge-falling`, `level-high` or `level-low`. A *row* is a line of the file.
-Rows end with LF or CR LF, and a comment can't hold any other kind of line break.
+Rows end with LF or CR LF, though the last needs no ending. A comment can't hold any other kind of line break.
 
 A range or a span that starts in hexadecimal needs `0x` at both ends, since `0x20-40` could end at 40 or at 0x40. So
 `0x0-3`, `0x20-255` and `0x20-4f` are rows that can't be read. One that starts in decimal, as `0-0xff` does, is good.
@@ -79,6 +82,9 @@ the default may give 1,000,000 routes in all. Single rows are unlimited.
 - The only file that's written is the table's blob, at `--out`, after it has passed that check and the decoder has
   closed. With `--out`, a run only prints "ok" or succeeds once it's saved. For an ordinary file, the bytes that
   are handed to Stet's library are that very blob.
+- The blob is saved at most once. With `--out`, a run that succeeds only prints a message once it has found that
+  standard error goes elsewhere. It's only silent if it has found that the two are the same.
+- The table isn't read, and nothing is saved, until `--out` has passed the test for a character device.
 - `--list` only prints after the check and any save. Read as a table, what it prints is the same three ranges, and then
   the blob's routes in order.
 
@@ -95,6 +101,8 @@ the default may give 1,000,000 routes in all. Single rows are unlimited.
   panic, and a crash may come before the report.
 - If `--out` is a pipe, a device or a symbolic link, the proofs follow the blob as far as `save_blob`. That it hands
   those same bytes to Stet's library is only tested, and so is telling such an output from an ordinary file.
+- The proofs don't cover what other code prints on standard error, which would join a blob that goes there. The decoder
+  in decoder/ prints nothing. But a build made with `stet build --dev` logs a note on a very large table.
 - The proofs rely on Stet's library for reading and saving files, for splitting text and for reading digits.
 
 **Checked on every run:** each route is within the declared ranges as it comes back from the decoder, and the blob
@@ -107,11 +115,11 @@ decodes to the table.
   a slow model on generated tables.
 - The message for a refused `--route` names the right one, and the right reason.
 - A run on what `--list` printed saves the very same blob. The list's spacing and its comments are right.
-- `--list` recognizes an `--out` that's standard output.
+- An `--out` that's standard output, standard error or a character device is recognized, by any name.
 - Wide spans and reserved rows are answered quickly.
 - An answer is only called invalid if it's out of range, or the decoder panicked or crashed on it.
 - The decoder in decoder/ reads FORMAT.md, at every width, and refuses a blob of the wrong shape.
 - A panic, an abort or an exit in the Rust code gives the exit code above, and saves no blob. test/faults.sh builds the
   program with a faulty decoder to try that.
 - A save that's cut short leaves the old blob or the new one, and `--out` can't reach the table through a link.
-- The command line, and the wording of the messages.
+- The command line, including the refusal of a second `--out`, and the wording of the messages.
