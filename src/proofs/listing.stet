@@ -64,9 +64,6 @@ proof fn declaration_reads_back(field: Field, range: Range) {
   claim meaning(declaration_text(field, range)) == some(:declaration(field, range))
 
   digits_read_back(range.high)
-  dash = signed_decimal(range.low).size
-  prove range_text(range)[..dash] == signed_decimal(range.low)
-    and range_text(range)[dash + 1..] == signed_decimal(range.high)
   prove range_meant(range_text(range)) == range
   word_splits_off(field.plural, range_text(range))
   word_splits_off(range_text(range), [])

@@ -278,6 +278,4 @@ proof fn order_is_right(lines: [Str], draft: Draft, defaulted: [Block], source: 
 proof fn bases_are_clear(line: [u8]) {
   require meaning(line) is not none
   claim has_clear_bases(line)
-
-  unfold meaning(line)
 }
