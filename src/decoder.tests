@@ -2,7 +2,7 @@
 import sim
 import ./packing { pack }
 import ./routes { Field, Range, Trigger }
-import ./samples { AnyTable, board, route, table_of }
+import ./samples { AnyTable, board_ranges, route, table_of }
 
 test "one decoder recovers any tables, one after another" (first: AnyTable, second: AnyTable) {
   var decoder = Decoder.new()
@@ -18,18 +18,18 @@ test "a route outside the ranges is stopped as it comes back, and the next still
 
   sim.allow_panics(1)
   var decoder = Decoder.new()
-  expect decoder.decode(pack(source), board) == [none, some(route(40, 0, 1))]
+  expect decoder.decode(pack(source), board_ranges) == [none, some(route(40, 0, 1))]
 }
 
 test "a count of more routes than the blob has bits isn't believed" {
   Firmware.feed.answer_next(1 << 40)
   var decoder = Decoder.new()
-  expect decoder.decode(pack(table_of([])), board) fails Undecoded.impossible_count(_)
+  expect decoder.decode(pack(table_of([])), board_ranges) fails Undecoded.impossible_count(_)
 }
 
 fn refusal(blob: [u8]) -> Text? {
   var decoder = Decoder.new()
-  _ = decoder.decode(blob, board) catch :refused(reason) { return reason }
+  _ = decoder.decode(blob, board_ranges) catch :refused(reason) { return reason }
   none
 }
 
@@ -81,7 +81,7 @@ test "every bit of every field comes back, at every width" {
 test "a decoder can be fed again after it has refused a blob" {
   first = pack(table_of([route(40, 0, 1), route(41, 0, 1)]))
   var decoder = Decoder.new()
-  expect decoder.decode(first, board).size == 2
-  expect decoder.decode(first[..16], board) fails Undecoded.refused(_)
-  expect decoder.decode(pack(table_of([route(50, 2, 7)])), board) == [some(route(50, 2, 7))]
+  expect decoder.decode(first, board_ranges).size == 2
+  expect decoder.decode(first[..16], board_ranges) fails Undecoded.refused(_)
+  expect decoder.decode(pack(table_of([route(50, 2, 7)])), board_ranges) == [some(route(50, 2, 7))]
 }

@@ -2,15 +2,18 @@ import unicode
 import ./messages
 import ./overriding
 import ./routes { Route, Trigger }
-import ./samples { board, route }
-
-const declarations = "lines 32-255\ncores 0-2\npriorities 1-7\n"
+import ./samples { declarations, route }
 
 test "rows are numbered as an editor numbers the file's lines" {
   ending = each("\n", "\r\n")
   text = "\u{feff}{declarations}\n# UART\n40 1 5 level-high\n33 0 1 level-low".replace("\n", ending)
   loaded = load(text).routed
-  expect loaded.ranges == board
+  expect loaded.ranges == Ranges {
+    lines: Range { low: 32, high: 255 },
+    cores: Range { low: 0, high: 3 },
+    priorities: Range { low: 1, high: 7 },
+  }
+
   expect loaded.rows.values() == [
     Row { origin: :row(6), route: route(40, 1, 5) },
     Row { origin: :row(7), route: route(33, 0, 1, :level_low) },
@@ -35,8 +38,8 @@ test "no character that may end a line hides a route, and a comment may hold any
 test "a table may have no routes" { expect load(declarations).routed.rows.is_empty() }
 
 test "a range applies to the routes above it too" {
-  expect load("40 3 5 level-high\n{declarations}") fails Rejected {
-    problems: [:refused(1, :out_of_range(:core, 3, _))],
+  expect load("40 4 5 level-high\n{declarations}") fails Rejected {
+    problems: [:refused(1, :out_of_range(:core, 4, _))],
   }
 }
 
@@ -85,9 +88,9 @@ test "a table is accepted, with all its routes, exactly when it keeps the rules"
 }
 
 test "a line that's listed again is reported, even if its first row is out of range" {
-  expect load("{declarations}32 3 1 level-low\n32 0 1 level-low") fails Rejected {
+  expect load("{declarations}32 4 1 level-low\n32 0 1 level-low") fails Rejected {
     problems: [
-      :refused(4, :out_of_range(:core, 3, _)),
+      :refused(4, :out_of_range(:core, 4, _)),
       :refused(5, :listed_twice(Row { origin: :row(4), .. })),
     ],
   }
@@ -108,7 +111,7 @@ test "a span routes each of its lines, where it's written" {
 test "a span is refused for its lowest line that's out of range" {
   (span, line) = each(("30-300", u32(30)), ("255-256", u32(256)), ("300-400", u32(300)))
   expect load("{declarations}{span} 9 9 level-low") fails Rejected {
-    problems: [:refused(4, :out_of_range(:line, line, board.lines))],
+    problems: [:refused(4, :out_of_range(:line, line, Range { low: 32, high: 255 }))],
   }
 }
 

@@ -6,17 +6,7 @@ import server/scenarios {
 }
 import ./decoder { Firmware }
 import ./routes { Field }
-import ./samples { AnyTable, route }
-
-const board = """
-  lines 32-255
-  cores 0-2
-  priorities 1-7
-  32 0 7 level-high  # timer
-  33 1 3 edge-rising
-  255 2 1 level-low
-
-  """
+import ./samples { AnyTable, board_text, declarations, route }
 
 const success = CommandResult { stderr: "ok: 3 routes packed into 21 bytes and decoded exactly\n" }
 
@@ -30,8 +20,12 @@ fn complaints(exit_code: u8, lines: [Str]) -> CommandResult {
   CommandResult { exit_code, stderr: lines.map(line => "board.irq: {line}\n").join("") }
 }
 
+fn rejected(lines: [Str]) -> CommandResult {
+  complaints(1, lines + ["the table was rejected, and nothing was packed"])
+}
+
 test "a good table passes, even with a comment in Latin-1" with scenarios {
-  with_table(concat([board, "# 5 ", [0xb5], "s"]), () => {
+  with_table(concat([board_text, "# 5 ", [0xb5], "s"]), () => {
     expect run_command("board.irq") == success
   })
 }
@@ -46,8 +40,8 @@ test "each bad route is reported with its row" with scenarios {
     37 0 1 \u{1b}edge
     38 0 1
     """
-  with_table(board + rows, () => {
-    expect run_command("board.irq") == complaints(1, [
+  with_table(board_text + rows, () => {
+    expect run_command("board.irq") == rejected([
       "row 7: line 33 is already listed in row 5",
       "row 8: core 3 is outside the declared range 0-2",
       "row 9: priority 8 is outside the declared range 1-7",
@@ -57,7 +51,6 @@ test "each bad route is reported with its row" with scenarios {
       "row 13: expected `LINE CORE PRIORITY TRIGGER`, "
         + "or `lines`, `cores` or `priorities` and `LOW-HIGH`, "
         + "or `reserved LINE`, or `default CORE PRIORITY TRIGGER`",
-      "the table was rejected, and nothing was packed",
     ])
     expect Firmware.feed never called
   })
@@ -65,28 +58,25 @@ test "each bad route is reported with its row" with scenarios {
 
 test "each bad declaration is reported" with scenarios {
   with_table("lines 0-9\nlines 0-9\ncores 3-0\npriorities 0-1\n#\r#", () => {
-    expect run_command("board.irq") == complaints(1, [
+    expect run_command("board.irq") == rejected([
       "row 2: the range of lines is already declared in row 1",
       "row 3: cores `3-0` isn't LOW-HIGH, with numbers from 0 to 4294967295 and the lower first",
       "row 5: a carriage return isn't followed by a line feed",
       "a row `cores LOW-HIGH` has to declare the cores",
-      "the table was rejected, and nothing was packed",
     ])
   })
 }
 
 test "a route after a comment and a Unicode line separator isn't dropped" with scenarios {
-  with_table(board + "34 0 1 level-low  # SPI\u{2028}35 0 1 level-low\n", () => {
-    expect run_command("board.irq --out board.bin") == complaints(1, [
-      "row 7: the comment holds U+2028, which some editors show as a line break",
-      "the table was rejected, and nothing was packed",
-    ])
+  with_table(board_text + "34 0 1 level-low  # SPI\u{2028}35 0 1 level-low\n", () => {
+    expect run_command("board.irq --out board.bin")
+      == rejected(["row 7: the comment holds U+2028, which some editors show as a line break"])
     expect read_file_bytes("board.bin") is none
   })
 }
 
 test "a damaged table either passes or is rejected" (position: u16, byte: u8?) with scenarios {
-  var text = copy board.bytes
+  var text = copy board_text.bytes
   index = Int(position) % text.size
   if byte is some(new_byte) { text[index] = new_byte } else { text.truncate(index) }
   with_table(text, () => {
@@ -96,7 +86,7 @@ test "a damaged table either passes or is rejected" (position: u16, byte: u8?) w
 }
 
 test "a missing file or argument exits with 2" with scenarios {
-  with_table(board, () => {
+  with_table(board_text, () => {
     expect run_command("x")
       == CommandResult { exit_code: 2, stderr: "irqpack: \"x\": no such file or folder\n" }
     expect run_command("").exit_code == 2
@@ -109,7 +99,7 @@ test "each way in which a faulty decoder differs is reported" with scenarios {
   Firmware.route.answer_next(route(33, 1, 3, :edge_rising))
   Firmware.route.answer_next(route(33, 1, 3, :edge_rising))
   Firmware.route.answer_next(route(127, 2, 1, :level_low))
-  with_table(board, () => {
+  with_table(board_text, () => {
     expect run_command("board.irq") == complaints(3, [
       "row 4: wrote `32 0 7 level-high`, but the decoder returned `32 1 7 level-high`",
       "row 5: wrote `33 1 3 edge-rising`, but the decoder returned that line again, "
@@ -124,7 +114,7 @@ test "each way in which a faulty decoder differs is reported" with scenarios {
 test "a decoder that refuses the blob, or can't count, is reported" with scenarios {
   Firmware.feed.answer_next(glue.LibraryError { message: "too old" })
   Firmware.feed.answer_next(1000)
-  with_table(board, () => {
+  with_table(board_text, () => {
     expect run_command("board.irq") == complaints(3, ["the decoder refused the blob: too old"])
     expect run_command("board.irq")
       == complaints(3, ["the decoder counted 1000 routes, more than the blob can hold"])
@@ -133,8 +123,8 @@ test "a decoder that refuses the blob, or can't count, is reported" with scenari
 
 test "a route that's out of range fails the check, and its row is named" {
   // The blob has core 3, which fits in the field but which the board doesn't have.
-  source = loading.load(board).routed
-  blob = packing.pack(loading.load(board.replace("0-2", "0-3").replace("33 1", "33 3")).routed)
+  source = loading.load(board_text).routed
+  blob = packing.pack(loading.load(board_text.replace("0-2", "0-3").replace("33 1", "33 3")).routed)
 
   sim.allow_panics(1)
   verify(source, blob) catch Mismatched(found) {
@@ -149,7 +139,7 @@ test "a route that's out of range fails the check, and its row is named" {
 }
 
 test "a blob with any one bit flipped fails the check" {
-  source = loading.load(board).routed
+  source = loading.load(board_text).routed
   var blob = packing.pack(source)
   bit = each(0..8 * 21)
   blob[bit / 8] ^= u8(1) << (bit % 8)
@@ -159,9 +149,9 @@ test "a blob with any one bit flipped fails the check" {
 }
 
 test "--out saves the blob" with scenarios {
-  with_table(board, () => {
+  with_table(board_text, () => {
     expect run_command("board.irq --out board.bin") == success
-    expect read_file_bytes("board.bin") == packing.pack(loading.load(board).routed)
+    expect read_file_bytes("board.bin") == packing.pack(loading.load(board_text).routed)
   })
 }
 
@@ -176,9 +166,9 @@ test "standard output gets the blob as it is, even a line feed" with scenarios {
 
 test "a rejected table or a mismatch leaves the old blob alone" with scenarios {
   Firmware.feed.answer_next(0)  // The decoder finds no routes.
-  with_table(board, () => {
+  with_table(board_text, () => {
     write_file("board.bin", "old")
-    write_file("twice.irq", board + "32 0 7 level-high")
+    write_file("twice.irq", board_text + "32 0 7 level-high")
     expect run_command("twice.irq --out board.bin").exit_code == 1
     expect run_command("board.irq --out board.bin").exit_code == 3
     expect read_file("board.bin") == "old"
@@ -186,17 +176,17 @@ test "a rejected table or a mismatch leaves the old blob alone" with scenarios {
 }
 
 test "the blob can't replace the table" with scenarios {
-  with_table(board, () => {
+  with_table(board_text, () => {
     expect run_command("board.irq -o ./board.irq")
       == CommandResult { exit_code: 2, stderr: "irqpack: --out would overwrite the table\n" }
-    expect read_file("board.irq") == board
+    expect read_file("board.irq") == board_text
   })
 }
 
 test "a second --out is refused before the table is read" with scenarios {
   first = each("-o a.bin", "--out a.bin")
   second = each("-o ", "-o", "--out ", "--out=") + each("c.bin", "a.bin")
-  with_table(board, () => {
+  with_table(board_text, () => {
     write_file("a.bin", "old")
     for table_file in ["board.irq", "missing.irq"] {
       outcome = run_command("{table_file} --list {first} {second}")
@@ -210,14 +200,14 @@ test "a second --out is refused before the table is read" with scenarios {
 }
 
 test "a blob that can't be saved isn't a success" with scenarios {
-  with_table(board, () => {
+  with_table(board_text, () => {
     outcome = run_command("board.irq --out nowhere/board.bin")
     expect outcome.exit_code == 2 and outcome.stdout == "" and not outcome.stderr.contains("ok: ")
   })
 }
 
 test "whatever fails, the file has the old blob or the new one" with scenarios {
-  with_table(board, () => {
+  with_table(board_text, () => {
     write_file("board.bin", "old")
     check_all_or_nothing("board.irq --out board.bin")
   })
@@ -234,8 +224,8 @@ test "--list prints the declarations and the routes in decimal" with scenarios {
 
 test "nothing is listed after a rejection, a mismatch or a failed save" with scenarios {
   Firmware.feed.answer_next(0)  // The decoder finds no routes.
-  with_table(board, () => {
-    write_file("twice.irq", board + "32 0 7 level-high")
+  with_table(board_text, () => {
+    write_file("twice.irq", board_text + "32 0 7 level-high")
     for (arguments, exit_code) in [("twice.irq", 1), ("board.irq", 3), ("board.irq -o no/b", 2)] {
       outcome = run_command("{arguments} --list")
       expect outcome.exit_code == exit_code and outcome.stdout == ""
@@ -245,7 +235,7 @@ test "nothing is listed after a rejection, a mismatch or a failed save" with sce
 
 test "the blob and the list can't share standard output" with scenarios {
   out = each("/dev/stdout", "/dev/fd/1")
-  with_table(header + "40-47 1 3 edge-rising\n", () => {
+  with_table(declarations + "40-47 1 3 edge-rising\n", () => {
     expect run_command("board.irq --list --out {out}") == CommandResult {
       exit_code: 2,
       stderr: "irqpack: --list and --out can't both use standard output\n",
@@ -269,18 +259,12 @@ test "the list of any table packs to the same blob" (drawn: AnyTable) with scena
   })
 }
 
-const header = "lines 32-255\ncores 0-3\npriorities 1-7\n"
-
-fn rejected(lines: [Str]) -> CommandResult {
-  complaints(1, lines + ["the table was rejected, and nothing was packed"])
-}
-
 test "a span that starts in hexadecimal has to end in it" with scenarios {
   (rows, message) = each(
     ("reserved 0x20-40\ndefault 0 7 level-high\n", "row 4: lines `0x20-40`"),
     ("32 0 7 level-high\n0x40-4f 1 3 edge-rising\n", "row 5: lines `0x40-4f`"),
   )
-  with_table(header + rows, () => {
+  with_table(declarations + rows, () => {
     expect run_command("board.irq --list") == rejected(["{message} needs 0x at both ends"])
   })
 }
@@ -322,7 +306,7 @@ test "a span or a range that starts in decimal may end in hexadecimal" with scen
 
 test "a span is refused for its lowest listed line, even if a bad row lists it" with scenarios {
   rows = "46 0 1 level-low\n44-45 9 1 level-low\n44 0 1 level-low\n40-47 1 3 edge-rising\n"
-  with_table(header + rows, () => {
+  with_table(declarations + rows, () => {
     expect run_command("board.irq") == rejected([
       "row 5: core 9 is outside the declared range 0-3",
       "row 6: line 44 is already listed in row 5",
@@ -332,7 +316,7 @@ test "a span is refused for its lowest listed line, even if a bad row lists it" 
 }
 
 test "a span's lines are checked before its core" with scenarios {
-  with_table(header + "250-4294967295 9 3 edge-rising\n", () => {
+  with_table(declarations + "250-4294967295 9 3 edge-rising\n", () => {
     expect run_command("board.irq")
       == rejected(["row 4: line 256 is outside the declared range 32-255"])
   })
@@ -340,7 +324,7 @@ test "a span's lines are checked before its core" with scenarios {
 
 test "a reserved line is blamed on the row that routes it, before a repeated one" with scenarios {
   rows = "50 0 1 level-low\n44-60 1 3 edge-rising\nreserved 55-70\nreserved 52-56\nreserved 52\n"
-  with_table(header + rows, () => {
+  with_table(declarations + rows, () => {
     expect run_command("board.irq --list") == rejected(["row 5: line 52 is reserved in row 7"])
   })
 }
@@ -413,7 +397,7 @@ test "the default steps over billions of reserved lines" with scenarios {
 test "a default is checked even if no line is left, and there's only one" with scenarios {
   rows =
     "32-255 1 3 edge-rising\ndefault 0 8 level-high\ndefault 9 1 level-low\ndefault 0 1 level-low"
-  with_table(header + rows, () => {
+  with_table(declarations + rows, () => {
     expect run_command("board.irq") == rejected([
       "row 5: priority 8 is outside the declared range 1-7",
       "row 6: the default is already given in row 5",
@@ -437,7 +421,7 @@ test "a mismatch names the span's or the default's row, and the one route" with 
   }
 
   rows = "default 0 7 level-high\n33-34 1 3 level-high\nreserved 36-255"
-  with_table(header + rows, () => {
+  with_table(declarations + rows, () => {
     expect run_command("board.irq") == complaints(3, [
       "row 5: wrote `34 1 3 level-high`, but the decoder returned `34 2 3 level-high`",
       "row 4: wrote `35 0 7 level-high`, but the decoder returned `35 0 6 level-high`",
@@ -447,7 +431,7 @@ test "a mismatch names the span's or the default's row, and the one route" with 
 }
 
 test "--route takes the place of a span's route, and leaves the table alone" with scenarios {
-  text = header + "43-45 1 3 edge-rising # DMA\n32 0 7 level-high\n"
+  text = declarations + "43-45 1 3 edge-rising # DMA\n32 0 7 level-high\n"
   rows = """
     43 1 3 edge-rising # row 4
     44 2 1 level-low # --route
@@ -458,12 +442,12 @@ test "--route takes the place of a span's route, and leaves the table alone" wit
   with_table(text, () => {
     expect run_command("board.irq --list --out board.bin --route '44 2 1 level-low'")
       == CommandResult {
-        stdout: header + rows,
+        stdout: declarations + rows,
         stderr: "ok: 4 routes packed into 23 bytes and decoded exactly\n",
       }
 
     expect read_file("board.irq") == text
-    write_file("listed.irq", header + rows)
+    write_file("listed.irq", declarations + rows)
     expect run_command("listed.irq --out listed.bin").exit_code == 0
     expect read_file_bytes("board.bin") == read_file_bytes("listed.bin")
   })
@@ -498,9 +482,9 @@ test "lines that had no route come last, in the order given" with scenarios {
     32 0 1 edge-falling # --route
 
     """
-  with_table(header + "40-41 1 3 edge-rising\n", () => {
+  with_table(declarations + "40-41 1 3 edge-rising\n", () => {
     expect run_command("board.irq --list {routes}") == CommandResult {
-      stdout: header + rows,
+      stdout: declarations + rows,
       stderr: "ok: 4 routes packed into 23 bytes and decoded exactly\n",
     }
   })
@@ -524,7 +508,7 @@ test "a --route that's out of range or reserved is refused" with scenarios {
     ("50 4 1 level-low", "core 4 is outside the declared range 0-3"),
   )
   rows = "40-47 1 3 edge-rising\nreserved 55\nreserved 50-59\n" + each("", "default 0 7 level-high")
-  with_table(header + rows, () => {
+  with_table(declarations + rows, () => {
     routes = "--route '60 0 1 level-low' --route '{value}' --route '31 0 1 level-low'"
     expect_unusable("board.irq", routes, "--route `{value}`: {reason}")
   })
@@ -545,8 +529,8 @@ test "a --route that isn't one route, or repeats a line, is refused before the t
       "--route `-1 2 1 level-low`: line `-1` isn't a number from 0 to 4294967295",
     ),
   )
-  with_table(header + "40-47 1 3 edge-rising\n", () => {
-    write_file("bad.irq", header + "40-47 9 3 edge-rising\n")
+  with_table(declarations + "40-47 1 3 edge-rising\n", () => {
+    write_file("bad.irq", declarations + "40-47 9 3 edge-rising\n")
     for table_file in ["board.irq", "bad.irq", "missing.irq"] {
       expect_unusable(table_file, routes, message)
     }
@@ -556,7 +540,7 @@ test "a --route that isn't one route, or repeats a line, is refused before the t
 test "a --route without its quotes is told to add them" with scenarios {
   arguments =
     each("board.irq --list --route 45 0 1 level-high", "--route 45 0 1 level-high board.irq")
-  with_table(header + "40-47 1 3 edge-rising\n", () => {
+  with_table(declarations + "40-47 1 3 edge-rising\n", () => {
     expect run_command(arguments) == CommandResult {
       exit_code: 2,
       stderr: "irqpack: too many arguments for TABLE: expected 1 (see --help)\n"
@@ -569,7 +553,7 @@ test "a --route without its quotes is told to add them" with scenarios {
 
 test "a bad table is rejected as it's written, whatever a --route would do" with scenarios {
   value = each("44 2 1 level-low", "44 4 1 level-low")
-  with_table(header + "44 9 3 edge-rising\n", () => {
+  with_table(declarations + "44 9 3 edge-rising\n", () => {
     expect run_command("board.irq --list --route '{value}'")
       == rejected(["row 4: core 9 is outside the declared range 0-3"])
   })
@@ -580,7 +564,7 @@ test "a mismatch names --route in place of a row" with scenarios {
     Firmware.route.answer_next(answer)
   }
 
-  with_table(header + "33-34 1 3 level-high", () => {
+  with_table(declarations + "33-34 1 3 level-high", () => {
     expect run_command("board.irq --route '34 2 1 level-high' --route '35 0 7 level-low'")
       == complaints(3, [
         "--route: wrote `34 2 1 level-high`, but the decoder returned `34 1 3 level-high`",

@@ -1,4 +1,4 @@
-import ./samples { board, route, table_of }
+import ./samples { board_ranges, route, table_of }
 
 test "both ends of each range are allowed" {
   edges = [route(255, 2, 7), route(32, 0, 1)]
@@ -6,11 +6,19 @@ test "both ends of each range are allowed" {
 }
 
 test "a number just outside its range is refused" {
-  expect table_of([route(31, 0, 1)]) fails Refusal.out_of_range(:line, 31, board.lines)
-  expect table_of([route(256, 0, 1)]) fails Refusal.out_of_range(:line, 256, board.lines)
-  expect table_of([route(32, 3, 1)]) fails Refusal.out_of_range(:core, 3, board.cores)
-  expect table_of([route(32, 0, 0)]) fails Refusal.out_of_range(:priority, 0, board.priorities)
-  expect table_of([route(32, 0, 8)]) fails Refusal.out_of_range(:priority, 8, board.priorities)
+  expect table_of([route(31, 0, 1)]) fails Refusal.out_of_range(:line, 31, board_ranges.lines)
+  expect table_of([route(256, 0, 1)]) fails Refusal.out_of_range(:line, 256, board_ranges.lines)
+  expect table_of([route(32, 3, 1)]) fails Refusal.out_of_range(:core, 3, board_ranges.cores)
+  expect table_of([route(32, 0, 0)]) fails Refusal.out_of_range(
+    :priority,
+    0,
+    board_ranges.priorities,
+  )
+  expect table_of([route(32, 0, 8)]) fails Refusal.out_of_range(
+    :priority,
+    8,
+    board_ranges.priorities,
+  )
 }
 
 test "a line that's listed twice is refused, even with the same route" {

@@ -2,7 +2,22 @@
 import ./routes { Range, Ranges, Route, Trigger }
 import ./routing { Row, Table }
 
-pub const board = Ranges {
+// The first three rows of most tables in the tests.
+pub const declarations = "lines 32-255\ncores 0-3\npriorities 1-7\n"
+
+// A whole table, with the routes of examples/board.irq. It has only three cores, so a blob has room
+// for a core that's out of range.
+pub const board_text = """
+  lines 32-255
+  cores 0-2
+  priorities 1-7
+  32 0 7 level-high  # timer
+  33 1 3 edge-rising
+  255 2 1 level-low
+
+  """
+
+pub const board_ranges = Ranges {
   lines: Range { low: 32, high: 255 },
   cores: Range { low: 0, high: 2 },
   priorities: Range { low: 1, high: 7 },
@@ -13,7 +28,7 @@ pub fn route(line: u32, core: u32, priority: u32, trigger: Trigger = :level_high
 }
 
 // Numbers the rows from 1.
-pub fn table_of(routes: [Route], ranges: Ranges = board) -> Table {
+pub fn table_of(routes: [Route], ranges: Ranges = board_ranges) -> Table {
   var built = Table.new(ranges)
   for index, each_route in routes {
     built.add(Row { origin: :row(index + 1), route: each_route })
