@@ -1,4 +1,12 @@
+import ./messages
+import ./model {
+  AnyRow, Few, Tiny, model_overridden, model_route_fault, spelled_table, usual_ranges,
+  without_bad_rows,
+}
+import ./routes { Trigger }
 import ./samples { route }
+
+// Reading the values
 
 test "routes are read in the order given" {
   expect read_routes([]) == []
@@ -15,4 +23,28 @@ test "the first value that can't be used is the one that's reported" {
   good = "44 2 1 level-low"
   expect read_routes([good, "44", good]) fails Unusable.unreadable("44", :not_one_route)
   expect read_routes([good, good, "44"]) fails Unusable.given_twice(44)
+}
+
+// Putting the routes in a table
+
+test "each --route is refused as the model says, or takes the model's place" (
+  drawn: List<AnyRow>,
+  tried: List<(Few, Tiny, Tiny, Trigger)>,
+) {
+  rows = without_bad_rows(usual_ranges + drawn)
+  loaded = loading.load(spelled_table(rows))
+  var given = List<Route>()
+  for (line, core, priority, trigger) in tried {
+    if given.any(earlier => earlier.line == line) { continue }
+    next = Route { line, core, priority, trigger }
+    routed = apply(loaded, given + [next]) catch unusable {
+      fault = model_route_fault(rows, next) else panic("a good route was refused")
+      expect messages.describe_unusable(unusable) == "--route `{next.spelled()}`: {fault}"
+      continue
+    }
+
+    expect model_route_fault(rows, next) is none
+    given.push(next)
+    expect routed.rows.values() == model_overridden(rows, given)
+  }
 }
