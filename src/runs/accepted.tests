@@ -3,11 +3,30 @@ import server/scenarios { CommandResult, read_file_bytes, run_command }
 import /src/loading
 import /src/main { success, with_table }
 import /src/packing
-import /src/samples { board_text }
+import /src/samples { board_text, declarations }
 
 test "a good table passes, even with a comment in Latin-1" with scenarios {
   with_table(concat([board_text, "# 5 ", [0xb5], "s"]), () => {
     expect run_command("board.irq") == success
+  })
+}
+
+test "a table may have a byte order mark, CR LF and leading zeros" with scenarios {
+  text = "\u{feff}{declarations}\n040 01 7 level-high # timer\n".replace("\n", "\r\n")
+  with_table(text, () => {
+    expect run_command("board.irq --list") == CommandResult {
+      stdout: declarations + "40 1 7 level-high # row 5\n",
+      stderr: "ok: 1 route packed into 17 bytes and decoded exactly\n",
+    }
+  })
+}
+
+test "a table whose lines are all reserved gives a blob with no routes" with scenarios {
+  with_table(declarations + "reserved 32-255\ndefault 0 7 level-high\n", () => {
+    expect run_command("board.irq --out /dev/stdout") == CommandResult {
+      stdout: "IRT1\u{8}\u{2}\u{3}" + "\u{0}".repeat(8),
+      stderr: "ok: 0 routes packed into 15 bytes and decoded exactly\n",
+    }
   })
 }
 

@@ -63,6 +63,17 @@ test "the blob can't replace the table" with scenarios {
   })
 }
 
+test "the table can still be listed after an --out that named it" with scenarios {
+  with_table(declarations + "33 1 3 edge-rising\n", () => {
+    expect run_command("board.irq --list --out ./board.irq")
+      == CommandResult { exit_code: 2, stderr: "irqpack: --out would overwrite the table\n" }
+    expect run_command("board.irq --list") == CommandResult {
+      stdout: declarations + "33 1 3 edge-rising # row 4\n",
+      stderr: "ok: 1 route packed into 17 bytes and decoded exactly\n",
+    }
+  })
+}
+
 test "the blob and the list can't share standard output" with scenarios {
   out = each("/dev/stdout", "/dev/fd/1")
   with_table(declarations + "40-47 1 3 edge-rising\n", () => {

@@ -61,6 +61,14 @@ test "a route after a comment and a Unicode line separator isn't dropped" with s
   })
 }
 
+test "nothing is listed or saved if a comment may hide a route" with scenarios {
+  with_table(declarations + "34 0 1 level-low # SPI\u{2028}35 0 1 level-low\n", () => {
+    expect run_command("board.irq --list --out board.bin")
+      == rejected(["row 4: the comment holds U+2028, which some editors show as a line break"])
+    expect read_file_bytes("board.bin") is none
+  })
+}
+
 test "a span that starts in hexadecimal has to end in it" with scenarios {
   (rows, message) = each(
     ("reserved 0x20-40\ndefault 0 7 level-high\n", "row 4: lines `0x20-40`"),
@@ -116,6 +124,13 @@ test "a default is checked even if no line is left, and there's only one" with s
       "row 6: the default is already given in row 5",
       "row 7: the default is already given in row 5",
     ])
+  })
+}
+
+test "a second default is blamed for that, even if it's out of range" with scenarios {
+  with_table(declarations + "default 0 7 level-high\ndefault 9 9 level-low\n", () => {
+    expect run_command("board.irq --list")
+      == rejected(["row 5: the default is already given in row 4"])
   })
 }
 

@@ -92,6 +92,20 @@ test "a --route that's out of range or reserved is refused" with scenarios {
   })
 }
 
+test "a refused --route is spelled in decimal, with the first row that reserves it" with scenarios {
+  with_table(declarations + "reserved 55\nreserved 50-59\ndefault 0 7 level-high\n", () => {
+    message = "--route `55 2 1 level-low`: line 55 is reserved in row 4"
+    expect_unusable("board.irq", "--route '0x37 2 1 level-low'", message)
+  })
+}
+
+test "a --route's priority is checked before whether its line is reserved" with scenarios {
+  with_table(declarations + "reserved 50-59\n", () => {
+    message = "--route `50 3 0 level-low`: priority 0 is outside the declared range 1-7"
+    expect_unusable("board.irq", "--route '50 3 0 level-low'", message)
+  })
+}
+
 test "a --route that isn't one route, or repeats a line, is refused before the table is read"
     with scenarios {
   expected =
