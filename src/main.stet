@@ -1,6 +1,5 @@
 // irqpack TABLE [--out BLOB] [--list] [--route ROUTE]...
 import cli
-import file_details
 import io
 import system
 import ./comparing { Mismatch, is_exact, is_full_report, names }
@@ -9,6 +8,7 @@ import ./format
 import ./listing
 import ./loading { Problem }
 import ./messages
+import ./output { save_blob }
 import ./overriding { are_routes_of, is_overridden }
 import ./packing
 import ./routing { Table }
@@ -27,8 +27,8 @@ Options is cli.Cli {
 }
 
 const exit_rejected: u8 = 1
+const exit_bad_argument: u8 = 2
 const exit_file_error: u8 = 2
-const exit_bad_route: u8 = 2
 const exit_mismatch: u8 = 3
 
 // The only file that's ever written is a blob that has passed the check.
@@ -41,10 +41,6 @@ claim before io.save(_, saved, _) {
 }
 
 claim never uses files except [files.read, save_blob]
-
-data OutputIsTable {}
-data OutputIsList {}
-data OutputIsDevice {}
 
 // The decoder is left open until what was found is printed, so that a crash can't hide it.
 data Mismatched { mismatches: List<Mismatch>, firmware: Decoder }
@@ -74,54 +70,6 @@ fn verify(source: Table, blob: [u8]) fails Uncompared | Mismatched {
   if not mismatches.is_empty() { fail Mismatched { mismatches, firmware } }
   firmware.close()
 }
-
-// True of a regular file, or of a name that's free. A link isn't one, since it may lead to an open
-// descriptor, as /dev/fd/3 does. Nor is anything in /dev or /sys, which io.save would write in
-// place.
-fn is_ordinary_file(path: Path) -> Bool {
-  name = path.display()
-  is_device = name.starts_with("/dev/") and not name.starts_with("/dev/shm/")
-  if is_device or name.starts_with("/sys/") { return false }
-  io.stat_no_follow(path)?.kind is none | some(:file)
-}
-
-// A file is replaced all or nothing, and a pipe is written to.
-fn save_blob(path: Path, blob: [u8]) {
-  claim before io.save(out, saved, _) { out == path and saved == blob }
-  claim before io.save_or_print(out, _) { out == path and is_ordinary_file(path) returned false }
-  claim if succeeds {
-    io.save(path, blob, _) returned _ or io.save_or_print returned _
-  }
-
-  claim never uses files except [files.read, io.save, io.save_or_print]
-
-  // io.save_or_print could do both, but a claim can't see what its closure hands over.
-  if is_ordinary_file(path) {
-    io.save(path, blob)
-  } else {
-    io.save_or_print(path, add => add(blob))
-  }
-}
-
-// The library prints for these two names, even on a machine that has no such files.
-fn is_standard_output(path: Path) -> Bool {
-  path.display() is "/dev/stdout" | "/dev/fd/1" or io.is_same_file(path, "/dev/stdout")
-}
-
-// A character device may change what it's given, as a terminal does to each line feed. The null
-// device is let through, and is known by its numbers, since it can have more than one file.
-fn is_refused_device(path: Path) -> Bool {
-  device_numbers(path) is some(numbers) and device_numbers("/dev/null") != numbers
-}
-
-// These are the major and minor numbers, or none if the path doesn't lead to a character device.
-fn device_numbers(path: Path) -> (Int, Int)? {
-  found = try file_details.metadata(path, follow: true)
-  if found.kind is :char_device { (found.major, found.minor) } else { none }
-}
-
-// A claim can't spell out a path.
-fn standard_error() -> Path { "/dev/stderr" }
 
 fn run(options: Options) {
   // Only a table that was accepted is packed, and success waits for the check against that table.
@@ -161,11 +109,6 @@ fn run(options: Options) {
 
   claim if succeeds and options.out is not none { save_blob returned _ }
 
-  // The blob doesn't replace the table.
-  claim before save_blob(path, _) {
-    io.is_same_file(path, options.table_file.path()) returned false
-  }
-
   // "ok" is only printed once the check has passed and the blob has been saved.
   claim before Log.line(_) {
     verify returned _ and (options.out is none or save_blob returned _)
@@ -184,53 +127,47 @@ fn run(options: Options) {
   claim if succeeds and options.list { listing.print returned _ }
   claim never uses Stdout except [listing.print, save_blob]
 
-  // The blob and the list never share standard output.
-  claim before save_blob(path, _) { not options.list or is_standard_output(path) returned false }
-
-  // No table is read, and no blob is saved, for an --out that could change the blob.
+  // No table is read, and no blob is saved, for an --out that's unsuitable.
   claim before io.read(_, _) {
-    if options.out is some(out) { is_refused_device(out.path()) returned false }
+    if options.out is some(out) {
+      output.was_found_suitable(out.path(), options.table_file.path(), options.list)
+    }
   }
 
-  claim before save_blob(path, _) { is_refused_device(path) returned false }
+  claim before save_blob(path, _) {
+    output.was_found_suitable(path, options.table_file.path(), options.list)
+  }
 
   // --out gets the blob once, and no message. That's the only reason to leave out "ok".
   claim save_blob.calls.size <= 1
   claim before Log.line(_) {
-    if options.out is some(out) { io.is_same_file(out.path(), standard_error()) returned false }
+    if options.out is some(out) { output.was_found_apart_from_standard_error(out.path()) }
   }
 
   claim if succeeds {
     Log.line called
-      or (options.out is some(out) and io.is_same_file(out.path(), standard_error()) returned true)
+      or (options.out is some(out) and output.was_found_to_be_standard_error(out.path()))
   }
 
   overrides = overriding.read_routes(options.routes)
-  if options.out is some(out) and io.is_same_file(out.path(), options.table_file.path()) {
-    fail OutputIsTable {}
-  }
-
-  if options.list and options.out is some(out) and is_standard_output(out.path()) {
-    fail OutputIsList {}
-  }
-
-  if options.out is some(out) and is_refused_device(out.path()) { fail OutputIsDevice {} }
-
-  // This is asked before the save, which may put a new file in place of the one that's shared.
-  shares_standard_error = options.out is some(out) and io.is_same_file(out.path(), standard_error())
+  destination = output.check(options.out?.path(), options.table_file.path(), options.list)
 
   // Bytes that aren't UTF-8 are harmless in a comment, and anywhere else the row is refused.
   as_written = loading.load(io.read(options.table_file.path()).utf8_lossy())
   source = overriding.apply(as_written, overrides)
   blob = packing.pack(source)
   verify(source, blob)
-  if options.out is some(out) { save_blob(out.path(), blob) }
+  if destination.path is some(path) { save_blob(path, blob) }
   if options.list { listing.print(source) }
 
   // The summary goes to standard error, and is left out if it would follow the blob there.
-  if shares_standard_error { return }
+  if destination.is_standard_error { return }
   routes = source.rows.size.with_noun("route", "routes")
   Log.line(system.unquoted_line("ok: {routes} packed into {blob.size} bytes and decoded exactly"))
+}
+
+fn refuse_argument(message: Str) -> u8 {
+  io.report(exit_bad_argument, "irqpack: {system.unquoted_line(message)}")
 }
 
 // Prints a line on standard error, with any control characters escaped.
@@ -315,15 +252,8 @@ fn main() -> u8 {
   run(options) catch failure {
     return match take failure {
       io.Error(e) => io.report(exit_file_error, "irqpack: {e}")
-      OutputIsTable(_) => io.report(exit_file_error, "irqpack: --out would overwrite the table")
-      OutputIsList(_) =>
-        io.report(exit_file_error, "irqpack: --list and --out can't both use standard output")
-      OutputIsDevice(_) =>
-        io.report(exit_file_error, "irqpack: --out is a terminal or another character device")
-      overriding.Unusable(unusable) => io.report(
-        exit_bad_route,
-        "irqpack: {system.unquoted_line(messages.describe_unusable(unusable))}",
-      )
+      output.Unsuitable(unsuitable) => refuse_argument(messages.describe_unsuitable(unsuitable))
+      overriding.Unusable(unusable) => refuse_argument(messages.describe_unusable(unusable))
       loading.Rejected(rejected) => {
         report_problems(file, rejected.problems)
         exit_rejected

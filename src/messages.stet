@@ -2,6 +2,7 @@
 import ./comparing { Mismatch }
 import ./decoder { Undecoded }
 import ./loading { Problem, max_bulk_routes }
+import ./output { Unsuitable }
 import ./overriding { Unusable }
 import ./routes { Range, Route, Trigger }
 import ./routing { Origin, Refusal, Row }
@@ -45,6 +46,12 @@ pub fn describe_unusable(unusable: Unusable) -> Text {
     :reserved(route, reserving_row) =>
       "--route {spelled(route)}: line {route.line} is reserved in row {reserving_row}"
   }
+}
+
+pub table describe_unsuitable(unsuitable: Unsuitable) -> Str {
+  :is_the_table     => "--out would overwrite the table"
+  :shared_with_list => "--list and --out can't both use standard output"
+  :character_device => "--out is a terminal or another character device"
 }
 
 const numbers = "from 0 to {u32.max_value()}"
