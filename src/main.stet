@@ -4,13 +4,14 @@ import io
 import system
 import ./comparing { Mismatch, is_exact, is_full_report, names }
 import ./decoder { Decoder, Firmware, Undecoded }
-import ./format
+import ./format { is_blob_of }
 import ./listing
 import ./loading { Problem }
 import ./messages
-import ./output { save_blob }
-import ./overriding { are_routes_of, is_overridden }
+import ./output { save_blob, was_found_suitable }
+import ./overriding { are_routes_of, have_own_lines, is_overridden }
 import ./packing
+import ./routes { Route }
 import ./routing { Table }
 import ./written { avoid_reserved, is_table_of }
 
@@ -71,99 +72,102 @@ fn verify(source: Table, blob: [u8]) fails Uncompared | Mismatched {
   firmware.close()
 }
 
+// Returns the table that's written in the file, with the given routes of --route put in it.
+fn read_table(file: Path, given: [Route]) -> Table {
+  proved require have_own_lines(given)
+
+  // The text that's loaded is the file's.
+  claim before loading.load(text) {
+    any io.read(path, _) returned contents { path == file and text == contents.utf8_lossy() }
+  }
+
+  // What's loaded is the table in that text, and no --route is for a line that it reserves.
+  claim if succeeds {
+    last loading.load(text) returned loaded
+      and is_table_of(text.lines(), loaded.routed)
+      and avoid_reserved(text.lines(), given)
+  }
+
+  // Only the given routes change it.
+  claim if succeeds {
+    last loading.load returned loaded
+      and is_overridden(loaded.routed, given, result)
+      and (not given.is_empty() or identical(loaded.routed, result))
+  }
+
+  // Bytes that aren't UTF-8 are harmless in a comment, and anywhere else the row is refused.
+  loaded = loading.load(io.read(file).utf8_lossy())
+  overriding.apply(loaded, given)
+}
+
+fn print_summary(source: Table, blob: [u8]) {
+  routes = source.rows.size.with_noun("route", "routes")
+  Log.line(system.unquoted_line("ok: {routes} packed into {blob.size} bytes and decoded exactly"))
+}
+
+spec fn was_read(source: Table) -> Bool {
+  last read_table returned accepted and identical(accepted, source)
+}
+
+spec fn was_verified_and_saved(out: Path?) -> Bool {
+  verify returned _ and (out is none or save_blob returned _)
+}
+
 fn run(options: Options) {
-  // Only a table that was accepted is packed, and success waits for the check against that table.
-  claim before packing.pack(packed) {
-    last overriding.apply returned routed and identical(routed, packed)
+  spec out = options.out?.path()
+  spec table_file = options.table_file.path()
+
+  // Reading. The table is the one that was named, and isn't read until each --route is known to be
+  // one route, for a line of its own, and --out is known to be suitable.
+  claim before read_table(file, given) {
+    file == table_file and are_routes_of(options.routes, given)
   }
 
-  claim before verify(checked, _) {
-    last overriding.apply returned routed and identical(routed, checked)
+  claim before io.read(_, _) {
+    overriding.read_routes returned _
+      and (if out is some(path) { was_found_suitable(path, table_file, options.list) })
   }
 
-  // That table is the one that's written in the file that was named, but for each --route.
-  claim before verify(checked, _) {
-    any io.read(path, _) returned contents {
-      path == options.table_file.path()
-        and (last loading.load returned loaded
-          and last overriding.read_routes returned given
-          and is_table_of(contents.utf8_lossy().lines(), loaded.routed)
-          and are_routes_of(options.routes, given)
-          and avoid_reserved(contents.utf8_lossy().lines(), given)
-          and is_overridden(loaded.routed, given, checked)
-          and (not options.routes.is_empty() or identical(loaded.routed, checked)))
-    }
-  }
+  // Checking. That table is packed, and its blob follows FORMAT.md whether or not it's then saved.
+  claim before packing.pack(packed) { was_read(packed) }
+  claim before verify(checked, blob) { was_read(checked) and is_blob_of(checked, blob) }
 
-  // The table isn't read until each --route is known to be one route, for a line of its own.
-  claim before io.read(_, _) { overriding.read_routes returned _ }
-
-  // The blob that's checked follows FORMAT.md, whether or not it's then saved.
-  claim before verify(checked, blob) { format.is_blob_of(checked, blob) }
-
-  // What's saved follows FORMAT.md for that table, and a run with --out only succeeds by saving it.
+  // Saving. Only --out gets a blob, which is that of the table that passed, and it gets it once.
   claim before save_blob(path, saved) {
-    path == options.out?.path()
-      and any verify(checked, _) returned _ { format.is_blob_of(checked, saved) }
+    path == out
+      and was_found_suitable(path, table_file, options.list)
+      and any verify(checked, _) returned _ { is_blob_of(checked, saved) }
   }
 
-  claim if succeeds and options.out is not none { save_blob returned _ }
+  claim save_blob.calls.size <= 1
 
-  // "ok" is only printed once the check has passed and the blob has been saved.
-  claim before Log.line(_) {
-    verify returned _ and (options.out is none or save_blob returned _)
-  }
-
-  claim if succeeds { verify returned _ }
-
-  // The list is of the table that passed the check, and comes after any save.
+  // Listing. The list is of the same table, and comes after the check and any save.
   claim before listing.print(listed) {
-    options.list
-      and (last overriding.apply returned routed and identical(routed, listed))
-      and verify returned _
-      and (options.out is none or save_blob returned _)
+    options.list and was_read(listed) and was_verified_and_saved(out)
   }
 
-  claim if succeeds and options.list { listing.print returned _ }
   claim never uses Stdout except [listing.print, save_blob]
 
-  // No table is read, and no blob is saved, for an --out that's unsuitable.
-  claim before io.read(_, _) {
-    if options.out is some(out) {
-      output.was_found_suitable(out.path(), options.table_file.path(), options.list)
-    }
-  }
-
-  claim before save_blob(path, _) {
-    output.was_found_suitable(path, options.table_file.path(), options.list)
-  }
-
-  // --out gets the blob once, and no message. That's the only reason to leave out "ok".
-  claim save_blob.calls.size <= 1
+  // Succeeding. "ok" also waits for those. It's left out if it would join the blob, and only then.
   claim before Log.line(_) {
-    if options.out is some(out) { output.was_found_apart_from_standard_error(out.path()) }
+    was_verified_and_saved(out)
+      and (if out is some(path) { output.was_found_apart_from_standard_error(path) })
   }
 
   claim if succeeds {
-    Log.line called
-      or (options.out is some(out) and output.was_found_to_be_standard_error(out.path()))
+    was_verified_and_saved(out)
+      and (not options.list or listing.print returned _)
+      and (Log.line called or (out is some(path) and output.was_found_to_be_standard_error(path)))
   }
 
-  overrides = overriding.read_routes(options.routes)
+  given = overriding.read_routes(options.routes)
   destination = output.check(options.out?.path(), options.table_file.path(), options.list)
-
-  // Bytes that aren't UTF-8 are harmless in a comment, and anywhere else the row is refused.
-  as_written = loading.load(io.read(options.table_file.path()).utf8_lossy())
-  source = overriding.apply(as_written, overrides)
+  source = read_table(options.table_file.path(), given)
   blob = packing.pack(source)
   verify(source, blob)
   if destination.path is some(path) { save_blob(path, blob) }
   if options.list { listing.print(source) }
-
-  // The summary goes to standard error, and is left out if it would follow the blob there.
-  if destination.is_standard_error { return }
-  routes = source.rows.size.with_noun("route", "routes")
-  Log.line(system.unquoted_line("ok: {routes} packed into {blob.size} bytes and decoded exactly"))
+  if not destination.is_standard_error { print_summary(source, blob) }
 }
 
 fn refuse_argument(message: Str) -> u8 {
