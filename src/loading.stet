@@ -2,8 +2,9 @@
 part proofs/loading
 
 import ./overlaps
+import ./refusals { Refusal }
 import ./routes { Field, Range, Ranges, Settings }
-import ./routing { Refusal, Row, Table }
+import ./routing { Row, Table }
 import ./syntax { Mistake, meaning }
 import ./written {
   bulk_routes, declares, has_clear_bases, has_route, is_declared, is_default, is_defaulted,
@@ -20,14 +21,13 @@ pub type Problem =
   | undeclared(Field)
   | second_default(row: Int, first_row: Int)
   | refused(row: Int, Refusal)
-  | reserved(row: Int, line: u32, reserving_row: Int)
+  | listed_twice(row: Int, line: u32, first_row: Int)
   | too_many_routes
 
 pub fn Problem.row(self) -> Int? {
   match self {
-    :unreadable(row, _) | :declared_twice(row, _, _) | :refused(row, _) | :reserved(row, _, _) =>
-      row
-    :second_default(row, _) => row
+    :unreadable(row, _) | :refused(row, _) => row
+    :declared_twice(row, _, _) | :second_default(row, _) | :listed_twice(row, _, _) => row
     :undeclared(_) | :too_many_routes => none
   }
 }
@@ -65,13 +65,13 @@ spec fn has_problem(lines: [Str], problem: Problem) -> Bool {
     :second_default(row, first) =>
       first < row and is_default(lines, first) and is_default(lines, row)
     :undeclared(field) => every row in 1..=lines.size { not declares(lines, row, field) }
-    :refused(row, :listed_twice(first)) => is_written(lines, first)
-      and (first.origin is :row(number) and number < row)
-      and route_in(lines, row, first.route.line) is not none
+    :listed_twice(row, line, first) => first < row
+      and route_in(lines, first, line) is not none
+      and route_in(lines, row, line) is not none
     :refused(row, :out_of_range(field, number, range)) => is_declared(lines, field, range)
       and mentions(lines, row, field, number)
       and not (range.low <= number <= range.high)
-    :reserved(row, line, reserving) =>
+    :refused(row, :reserved(line, reserving)) =>
       route_in(lines, row, line) is not none and reserves(lines, reserving, line)
     :too_many_routes => any declared: Range {
       is_declared(lines, :line, declared) and bulk_routes(lines, declared) > 1_000_000
@@ -181,15 +181,12 @@ fn Draft.block_problems(self, ranges: Ranges) -> List<Problem> {
       }
     }
 
-    outside = lines_refusal(block.lines, ranges) else settings_refusal(block.settings, ranges)
-    if outside is some(refusal) {
+    if refusals.of_routes(block.lines, block.settings, ranges) is some(refusal) {
       problems.push(:refused(block.row, refusal))
     } else if reserved.get(index) is some(overlap) {
-      problems.push(:reserved(block.row, overlap.line, @reservations[overlap.first].row))
+      problems.push(:refused(block.row, :reserved(overlap.line, @reservations[overlap.first].row)))
     } else if repeated.get(index) is some(overlap) {
-      problems.push(
-        :refused(block.row, :listed_twice(@blocks[overlap.first].row_for(overlap.line)))
-      )
+      problems.push(:listed_twice(block.row, overlap.line, @blocks[overlap.first].row))
     }
   }
 
@@ -201,7 +198,10 @@ fn Draft.reservation_problems(self, ranges: Ranges) -> List<Problem> {
   claim if result.is_empty() { @reserves_within(ranges.lines) }
 
   @reservations.filter_map(
-    reservation => Problem.refused(reservation.row, try lines_refusal(reservation.lines, ranges))
+    reservation => Problem.refused(
+      reservation.row,
+      try refusals.of_lines(reservation.lines, ranges),
+    )
   )
 }
 
@@ -210,21 +210,7 @@ fn Draft.default_problems(self, ranges: Ranges) -> List<Problem> {
   claim if result.is_empty() { @defaults_within(ranges) }
 
   Default { row, settings } = @default else return []
-  [:refused(row, settings_refusal(settings, ranges) else return [])]
-}
-
-fn lines_refusal(lines: Range, ranges: Ranges) -> Refusal? {
-  :out_of_range(:line, try lines.lowest_outside(ranges.lines), ranges.lines)
-}
-
-fn settings_refusal(settings: Settings, ranges: Ranges) -> Refusal? {
-  Settings { core, priority, .. } = settings
-  if not ranges.cores.has(core) { return :out_of_range(:core, core, ranges.cores) }
-  if ranges.priorities.has(priority) {
-    none
-  } else {
-    :out_of_range(:priority, priority, ranges.priorities)
-  }
+  [:refused(row, refusals.of_settings(settings, ranges) else return [])]
 }
 
 fn Draft.default_blocks(self, declared: Range) -> List<Block> {
@@ -260,10 +246,7 @@ fn expand(blocks: [Block], ranges: Ranges) -> Table {
         if are_in_order(last, blocks[..index + 1]) { is_sorted_with(last, expanded.rows.values()) }
       }
 
-      expanded.add(block.row_for(line)) catch _ {
-        prove false  // The blocks fit together, so every route is accepted.
-        never
-      }
+      expanded.put(block.row_for(line))
     }
   }
 

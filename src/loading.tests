@@ -43,7 +43,7 @@ test "every bad row is reported, in order" {
   text = "{declarations}32 0 1 level-low\n0x20 1 1 level-low\nnonsense\n33 0 8 level-low"
   expect load(text) fails Rejected {
     problems: [
-      :refused(5, :listed_twice(Row { origin: :row(4), .. })),
+      :listed_twice(5, 32, 4),
       :unreadable(6, :bad_shape),
       :refused(7, :out_of_range(:priority, 8, _)),
     ],
@@ -92,12 +92,16 @@ test "a table is accepted, with all its routes, exactly when it keeps the rules"
   }
 }
 
+test "a line that's listed twice is rejected, even with the same route" {
+  again = each("40 0 1 level-high", "40 2 5 level-high")
+  expect load("{declarations}40 0 1 level-high\n41 0 1 level-high\n{again}") fails Rejected {
+    problems: [:listed_twice(6, 40, 4)],
+  }
+}
+
 test "a line that's listed again is reported, even if its first row is out of range" {
   expect load("{declarations}32 4 1 level-low\n32 0 1 level-low") fails Rejected {
-    problems: [
-      :refused(4, :out_of_range(:core, 4, _)),
-      :refused(5, :listed_twice(Row { origin: :row(4), .. })),
-    ],
+    problems: [:refused(4, :out_of_range(:core, 4, _)), :listed_twice(5, 32, 4)],
   }
 }
 
@@ -127,7 +131,7 @@ test "reserved rows may overlap, but have to be in range" {
   expect load("{declarations}reserved 250-300\n251 0 1 level-low\nreserved 31") fails Rejected {
     problems: [
       :refused(4, :out_of_range(:line, 256, _)),
-      :reserved(5, 251, 4),
+      :refused(5, :reserved(251, 4)),
       :refused(6, :out_of_range(:line, 31, _)),
     ],
   }

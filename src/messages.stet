@@ -4,8 +4,9 @@ import ./decoder { Undecoded }
 import ./loading { Problem, max_bulk_routes }
 import ./output { Unsuitable }
 import ./overriding { Unusable }
+import ./refusals { Refusal }
 import ./routes { Range, Route, Trigger }
-import ./routing { Origin, Refusal, Row }
+import ./routing { Origin, Row }
 import ./syntax { Mistake }
 
 pub spec fn names_row(message: [u8], number: Int) -> Bool { message.starts_with("row {number}: ") }
@@ -22,13 +23,13 @@ pub fn describe_problem(problem: Problem) -> Text {
     names_row(result, row)
   }
 
-  claim if problem is :second_default(row, _) | :reserved(row, _, _) { names_row(result, row) }
+  claim if problem is :second_default(row, _) | :listed_twice(row, _, _) { names_row(result, row) }
 
   match problem {
     :unreadable(row, mistake) => "row {row}: {describe_mistake(mistake)}"
     :refused(row, refusal) => "row {row}: {describe_refusal(refusal)}"
-    :reserved(row, line, reserving_row) =>
-      "row {row}: line {line} is reserved in row {reserving_row}"
+    :listed_twice(row, line, first_row) =>
+      "row {row}: line {line} is already listed in row {first_row}"
     :declared_twice(row, field, first_row) =>
       "row {row}: the range of {field.plural} is already declared in row {first_row}"
     :second_default(row, first_row) => "row {row}: the default is already given in row {first_row}"
@@ -43,8 +44,6 @@ pub fn describe_unusable(unusable: Unusable) -> Text {
     :unreadable(value, mistake) => "--route `{value}`: {describe_mistake(mistake)}"
     :given_twice(line) => "--route: line {line} is given twice"
     :refused(route, refusal) => "--route {spelled(route)}: {describe_refusal(refusal)}"
-    :reserved(route, reserving_row) =>
-      "--route {spelled(route)}: line {route.line} is reserved in row {reserving_row}"
   }
 }
 
@@ -81,7 +80,7 @@ fn describe_refusal(refusal: Refusal) -> Text {
   match refusal {
     :out_of_range(field, number, Range { low, high }) =>
       "{field.name} {number} is outside the declared range {low}-{high}"
-    :listed_twice(first) => "line {first.route.line} is already listed in {first.origin.spelled()}"
+    :reserved(line, reserving_row) => "line {line} is reserved in row {reserving_row}"
   }
 }
 

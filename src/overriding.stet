@@ -1,8 +1,9 @@
 // Reads the values of --route, and puts their routes in a table that has been accepted.
 import ./loading { Loaded, Reservation }
 import ./overlaps
+import ./refusals { Refusal }
 import ./routes { Range, Ranges, Route }
-import ./routing { Refusal, Row, Table }
+import ./routing { Row, Table }
 import ./syntax { Mistake, route_meant }
 
 // Why a --route can't be used.
@@ -10,7 +11,6 @@ pub type Unusable =
   | unreadable(value: Text, Mistake)
   | given_twice(line: u32)
   | refused(Route, Refusal)
-  | reserved(Route, reserving_row: Int)
 
 pub spec fn are_routes_of(values: [Text], routes: [Route]) -> Bool {
   routes.size == values.size
@@ -89,13 +89,16 @@ pub fn apply(take loaded: Loaded, routes: [Route]) -> Table fails Unusable {
     invariant is_overridden(written, routes[..index], source)
     invariant every done in routes[..index] { is_usable(written.ranges, reservations, done) }
 
-    source.put(Row { origin: :command_line, route }) catch refusal {
+    lines = Range.single(route.line)
+    if refusals.of_routes(lines, route.settings(), source.ranges) is some(refusal) {
       fail Unusable.refused(route, refusal)
     }
 
     if reserved.get(index) is some(overlap) {
-      fail Unusable.reserved(route, reservations[overlap.first].row)
+      fail Unusable.refused(route, :reserved(route.line, reservations[overlap.first].row))
     }
+
+    source.put(Row { origin: :command_line, route })
   }
 
   source

@@ -27,11 +27,11 @@ pub fn route(line: u32, core: u32, priority: u32, trigger: Trigger = :level_high
   Route { line, core, priority, trigger }
 }
 
-// Numbers the rows from 1.
+// Numbers the rows from 1. The routes have to be in range, and for different lines.
 pub fn table_of(routes: [Route], ranges: Ranges = board_ranges) -> Table {
   var built = Table.new(ranges)
   for index, each_route in routes {
-    built.add(Row { origin: :row(index + 1), route: each_route })
+    built.put(Row { origin: :row(index + 1), route: each_route })
   }
 
   built
@@ -49,7 +49,7 @@ pub fn AnyTable.build(self) -> Table {
     core = reduce(drawn.core, ranges.cores)
     priority = reduce(drawn.priority, ranges.priorities)
     if built.rows.has(line) { continue }
-    built.add(Row { origin: :row(index + 1), route: route(line, core, priority, drawn.trigger) })
+    built.put(Row { origin: :row(index + 1), route: route(line, core, priority, drawn.trigger) })
   }
 
   built

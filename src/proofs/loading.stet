@@ -74,12 +74,12 @@ spec fn Draft.has_fault(self, ranges: Ranges, problem: Problem) -> Bool {
         or (@default is some(default)
           and default.row == row
           and is_setting(default.settings, field, number)))
-    :refused(row, :listed_twice(first)) => any index, block in @blocks {
+    :listed_twice(row, line, first) => any index, block in @blocks {
       block.row == row
-        and block.lines.has(first.route.line)
-        and any at in 0..index { @blocks[at].gives(first) }
+        and block.lines.has(line)
+        and any at in 0..index { @blocks[at].row == first and @blocks[at].lines.has(line) }
     }
-    :reserved(row, line, reserving) => (any block in @blocks {
+    :refused(row, :reserved(line, reserving)) => (any block in @blocks {
       block.row == row and block.lines.has(line)
     })
       and any reservation in @reservations {
