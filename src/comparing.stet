@@ -1,50 +1,51 @@
 // Compares what the decoder returned with the table. Order doesn't matter.
 import ./routes { Route }
-import ./routing { Row, Table }
+import ./routing { Entry, Table }
 
 pub type Mismatch =
-  | changed(Row, decoded: Route)   // The row's line came back with other settings.
-  | repeated(Row, decoded: Route)  // The row's line came back again.
-  | missing(Row)
+  | changed(Entry, decoded: Route)   // The entry's line came back with other settings.
+  | repeated(Entry, decoded: Route)  // The entry's line came back again.
+  | missing(Entry)
   | unlisted(decoded: Route)
   | invalid(position: Int)  // This answer, counting from 1, wasn't a valid route.
 
-pub fn Mismatch.row(self) -> Row? {
+pub fn Mismatch.entry(self) -> Entry? {
   match self {
-    :changed(row, _) | :repeated(row, _) | :missing(row) => row
+    :changed(entry, _) | :repeated(entry, _) | :missing(entry) => entry
     :unlisted(_) | :invalid(_) => none
   }
 }
 
 spec fn is_listed(source: Table, answer: Route?) -> Bool {
-  answer is some(route) and source.rows.get(route.line) is some(row) and row.route == route
+  answer is some(route) and source.entries.get(route.line) is some(entry) and entry.route == route
 }
 
 spec fn times_decoded(answers: [Route?], route: Route) -> Int {
   answers.count(answer => answer == some(route))
 }
 
-pub spec fn names(mismatches: [Mismatch], row: Row) -> Bool {
-  mismatches.any(mismatch => mismatch.row() == row)
+pub spec fn names(mismatches: [Mismatch], entry: Entry) -> Bool {
+  mismatches.any(mismatch => mismatch.entry() == entry)
 }
 
 // The decoder returned each of the table's routes once, and nothing else.
 pub spec fn is_exact(source: Table, answers: [Route?]) -> Bool {
   (every answer in answers { is_listed(source, answer) })
-    and (every _, row in source.rows { times_decoded(answers, row.route) == 1 })
+    and (every _, entry in source.entries { times_decoded(answers, entry.route) == 1 })
 }
 
-// The mismatch really happened, and any row that it names is the table's.
+// The mismatch really happened, and any entry that it names is the table's.
 spec fn has_happened(source: Table, answers: [Route?], mismatch: Mismatch) -> Bool {
   match mismatch {
-    :changed(row, decoded) =>
-      answers.has(some(decoded)) and source.rows.get(decoded.line) == row and decoded != row.route
-    :repeated(row, decoded) => answers.has(some(decoded))
-      and source.rows.get(decoded.line) == row
+    :changed(entry, decoded) => answers.has(some(decoded))
+      and source.entries.get(decoded.line) == entry
+      and decoded != entry.route
+    :repeated(entry, decoded) => answers.has(some(decoded))
+      and source.entries.get(decoded.line) == entry
       and answers_for_line(answers, decoded.line) > 1
-    :missing(row) =>
-      source.rows.get(row.route.line) == row and answers_for_line(answers, row.route.line) == 0
-    :unlisted(decoded) => answers.has(some(decoded)) and not source.rows.has(decoded.line)
+    :missing(entry) => source.entries.get(entry.route.line) == entry
+      and answers_for_line(answers, entry.route.line) == 0
+    :unlisted(decoded) => answers.has(some(decoded)) and not source.entries.has(decoded.line)
     :invalid(position) => 1 <= position <= answers.size and answers[position - 1] is none
   }
 }
@@ -62,16 +63,16 @@ spec fn is_accounted_for(
 ) -> Bool {
   route = answer
     else return any mismatch in mismatches { mismatch is :invalid(at) and at == position }
-  row = source.rows.get(route.line) else return mismatches.has(:unlisted(route))
-  row.route == route
-    or mismatches.has(:changed(row, route))
-    or mismatches.has(:repeated(row, route))
+  entry = source.entries.get(route.line) else return mismatches.has(:unlisted(route))
+  entry.route == route
+    or mismatches.has(:changed(entry, route))
+    or mismatches.has(:repeated(entry, route))
 }
 
-// The mismatches have every row and every answer that's wrong, and nothing that didn't happen.
+// The mismatches have every entry and every answer that's wrong, and nothing that didn't happen.
 pub spec fn is_full_report(source: Table, answers: [Route?], mismatches: [Mismatch]) -> Bool {
-  (every _, row in source.rows {
-    times_decoded(answers, row.route) == 1 or names(mismatches, row)
+  (every _, entry in source.entries {
+    times_decoded(answers, entry.route) == 1 or names(mismatches, entry)
   })
     and (every index, answer in answers { is_accounted_for(source, index + 1, answer, mismatches) })
     and (every mismatch in mismatches { has_happened(source, answers, mismatch) })
@@ -81,9 +82,9 @@ pub spec fn is_full_report(source: Table, answers: [Route?], mismatches: [Mismat
 pub fn compare(source: Table, answers: [Route?]) -> List<Mismatch> {
   claim result.is_empty() == is_exact(source, answers)
 
-  // A row that didn't come back exactly once is named.
-  claim every _, row in source.rows {
-    if times_decoded(answers, row.route) != 1 { names(result, row) }
+  // An entry that didn't come back exactly once is named.
+  claim every _, entry in source.entries {
+    if times_decoded(answers, entry.route) != 1 { names(result, entry) }
   }
 
   claim is_full_report(source, answers, result)
@@ -92,15 +93,15 @@ pub fn compare(source: Table, answers: [Route?]) -> List<Mismatch> {
   for index, answer in answers {
     invariant every mismatch in mismatches { has_happened(source, answers, mismatch) }
     invariant every at in 0..index { is_accounted_for(source, at + 1, answers[at], mismatches) }
-    invariant every line, _ in source.rows {
+    invariant every line, _ in source.entries {
       seen.has(line) == (answers_for_line(answers[..index], line) > 0)
     }
 
-    invariant every line, row in source.rows {
+    invariant every line, entry in source.entries {
       if seen.has(line) {
-        times_decoded(answers[..index], row.route) == 1 or names(mismatches, row)
+        times_decoded(answers[..index], entry.route) == 1 or names(mismatches, entry)
       } else {
-        times_decoded(answers[..index], row.route) == 0
+        times_decoded(answers[..index], entry.route) == 0
       }
     }
 
@@ -115,24 +116,24 @@ pub fn compare(source: Table, answers: [Route?]) -> List<Mismatch> {
       continue
     }
 
-    row = source.rows.get(decoded.line) else {
+    entry = source.entries.get(decoded.line) else {
       mismatches.push(:unlisted(decoded))
       continue
     }
 
     if seen.has(decoded.line) {
-      mismatches.push(:repeated(row, decoded))
-    } else if decoded != row.route {
-      mismatches.push(:changed(row, decoded))
+      mismatches.push(:repeated(entry, decoded))
+    } else if decoded != entry.route {
+      mismatches.push(:changed(entry, decoded))
     }
 
     seen.add(decoded.line)
   }
 
-  for line, row in source.rows {
+  for line, entry in source.entries {
     invariant every mismatch in mismatches { has_happened(source, answers, mismatch) }
     invariant every at, answer in answers { is_accounted_for(source, at + 1, answer, mismatches) }
-    invariant every key, other in source.rows {
+    invariant every key, other in source.entries {
       if seen.has(key) or not _rest.has(key) {
         times_decoded(answers, other.route) == 1 or names(mismatches, other)
       }
@@ -144,7 +145,7 @@ pub fn compare(source: Table, answers: [Route?]) -> List<Mismatch> {
       not is_exact(source, answers)
     }
 
-    if not seen.has(line) { mismatches.push(:missing(row)) }
+    if not seen.has(line) { mismatches.push(:missing(entry)) }
   }
 
   mismatches

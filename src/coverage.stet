@@ -46,8 +46,10 @@ pub proof fn default_leaves_no_line_out(
     every row in 1..=lines.size { not reserves(lines, row, line) }
   claim any index: Int { line_at(blob, index) == Int(line) }
 
-  prove source.rows.has(line)
-  prove every index, row in source.rows.values() { line_at(blob, index) == Int(row.route.line) }
+  prove source.entries.has(line)
+  prove every index, entry in source.entries.values() {
+    line_at(blob, index) == Int(entry.route.line)
+  }
 }
 
 pub proof fn no_line_has_two_routes(source: Table, blob: [u8], one: Int, other: Int) {
@@ -64,7 +66,7 @@ pub proof fn other_routes_stay(
   index: Int,
 ) {
   require is_overridden(written, given, source), is_blob_of(source, blob)
-  require 0 <= index < written.rows.size
-  require every route in given { route.line != written.rows.values()[index].route.line }
-  claim has_route_at(blob, route_start(blob, index), written.rows.values()[index].route)
+  require 0 <= index < written.entries.size
+  require every route in given { route.line != written.entries.values()[index].route.line }
+  claim has_route_at(blob, route_start(blob, index), written.entries.values()[index].route)
 }

@@ -7,9 +7,9 @@ import ./routing { Table }
 // A reader that follows FORMAT.md finds the table's routes in the blob, and nothing else.
 pub spec fn is_blob_of(source: Table, blob: [u8]) -> Bool {
   if not has_header_of(source, blob) { return false }
-  end = route_start(blob, source.rows.size)
-  (every index, row in source.rows.values() {
-    has_route_at(blob, route_start(blob, index), row.route)
+  end = route_start(blob, source.entries.size)
+  (every index, entry in source.entries.values() {
+    has_route_at(blob, route_start(blob, index), entry.route)
   })
     and blob.size == end.ceil_div(8)
     and number_at(blob, end, 8 * blob.size - end) == 0
@@ -21,7 +21,7 @@ pub spec fn has_header_of(source: Table, blob: [u8]) -> Bool {
     and is_fewest_bits(blob[4], source.ranges.lines.high)
     and is_fewest_bits(blob[5], source.ranges.cores.high)
     and is_fewest_bits(blob[6], source.ranges.priorities.high)
-    and little_endian(blob[7..15]) == source.rows.size
+    and little_endian(blob[7..15]) == source.entries.size
 }
 
 pub spec fn is_fewest_bits(width: Int, top: Int) -> Bool {

@@ -3,28 +3,28 @@ part proofs/listing
 
 import io
 import ./routes { Field, Range, Ranges }
-import ./routing { Origin, Row, Table }
+import ./routing { Origin, Entry, Table }
 import ./syntax { looks_broken, meaning, number_meant, range_meant, trigger_meant }
 
 // Read as a table, the text is the three declarations, and then every route in the blob's order.
 pub spec fn is_list_of(text: [u8], source: Table) -> Bool {
   lines = text.line_list()
-  lines.size == 3 + source.rows.size
+  lines.size == 3 + source.entries.size
     and meaning(lines[0]) == some(:declaration(:line, source.ranges.lines))
     and meaning(lines[1]) == some(:declaration(:core, source.ranges.cores))
     and meaning(lines[2]) == some(:declaration(:priority, source.ranges.priorities))
-    and every index, row in source.rows.values() {
-      meaning(lines[3 + index]) == some(:route(row.route))
+    and every index, entry in source.entries.values() {
+      meaning(lines[3 + index]) == some(:route(entry.route))
     }
 }
 
 pub fn print(source: Table) fails io.Error {
   claim if succeeds { io.printed() is some(text) and is_list_of(text, source) }
 
-  rows = source.rows.values()
+  entries = source.entries.values()
   io.with_stdout(add => {
     add(declarations(source.ranges))
-    for row in rows { add(listed(row)) }
+    for entry in entries { add(listed(entry)) }
   })
 
   prove io.printed() == text_of(source)
@@ -42,8 +42,8 @@ fn declaration(ranges: Ranges, field: Field) -> Text {
   "{field.plural} {range.low}-{range.high}\n"
 }
 
-fn listed(row: Row) -> Text {
-  claim result == row_text(row) + "\n"
+fn listed(entry: Entry) -> Text {
+  claim result == row_text(entry) + "\n"
 
-  "{row.route.spelled()} # {row.origin.spelled()}\n"
+  "{entry.route.spelled()} # {entry.origin.spelled()}\n"
 }

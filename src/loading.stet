@@ -4,7 +4,7 @@ part proofs/loading
 import ./overlaps
 import ./refusals { Refusal }
 import ./routes { Field, Range, Ranges, Settings }
-import ./routing { Row, Table }
+import ./routing { Entry, Table }
 import ./syntax { Mistake, meaning }
 import ./written {
   bulk_routes, declares, has_clear_bases, has_route, is_declared, is_default, is_defaulted,
@@ -33,7 +33,7 @@ pub fn Problem.row(self) -> Int? {
 }
 
 // An accepted table, and the rows that reserve lines in it, in written order.
-pub data Loaded { routed: Table, reservations: List<Reservation> }
+pub data Loaded { table: Table, reservations: List<Reservation> }
 
 // The problems are in the order of their rows, and those that have no row come last.
 pub data Rejected { problems: List<Problem> }
@@ -96,7 +96,7 @@ pub spec fn are_reservations_of(lines: [Str], reservations: [Reservation]) -> Bo
 }
 
 pub fn load(text: Str) -> Loaded fails Rejected {
-  claim if succeeds { is_table_of(text.lines(), result.routed) }
+  claim if succeeds { is_table_of(text.lines(), result.table) }
   claim if succeeds { are_reservations_of(text.lines(), result.reservations) }
   claim if succeeds {
     every line in text.lines() { has_clear_bases(line) }
@@ -104,7 +104,7 @@ pub fn load(text: Str) -> Loaded fails Rejected {
 
   // The routes are in the order that they were written, but for the default's, which come last.
   // A row's routes are ascending.
-  claim if succeeds { is_in_order(text.lines(), result.routed.rows.values()) }
+  claim if succeeds { is_in_order(text.lines(), result.table.entries.values()) }
 
   // There's no second default, even where no line is left for either.
   claim if succeeds {
@@ -116,7 +116,7 @@ pub fn load(text: Str) -> Loaded fails Rejected {
   }
 
   claim if succeeds {
-    bulk_routes(text.lines(), result.routed.ranges.lines) <= 1_000_000
+    bulk_routes(text.lines(), result.table.ranges.lines) <= 1_000_000
   }
 
   // A good table is never rejected, and a good row is never blamed.
@@ -158,7 +158,7 @@ pub fn load(text: Str) -> Loaded fails Rejected {
     bases_are_clear(line)
   }
 
-  Loaded { routed, reservations: draft.reservations }
+  Loaded { table: routed, reservations: draft.reservations }
 }
 
 // Each bad block has one problem, which is the first that applies.
@@ -221,8 +221,8 @@ fn Draft.default_blocks(self, declared: Range) -> List<Block> {
   overlaps.gaps(declared, taken).map(lines => Block { row, lines, settings })
 }
 
-fn Block.row_for(self, line: u32) -> Row {
-  Row { origin: :row(@row), route: @settings.route(line) }
+fn Block.entry_for(self, line: u32) -> Entry {
+  Entry { origin: :row(@row), route: @settings.route(line) }
 }
 
 fn expand(blocks: [Block], ranges: Ranges) -> Table {
@@ -237,16 +237,18 @@ fn expand(blocks: [Block], ranges: Ranges) -> Table {
       invariant expanded.ranges == ranges
       invariant every done in blocks[..index] { has_block(expanded, done, done.lines.high + 1) }
       invariant has_block(expanded, block, line)
-      invariant every _, row in expanded.rows {
-        (any done in blocks[..index] { done.gives(row) })
-          or (block.gives(row) and row.route.line < line)
+      invariant every _, entry in expanded.entries {
+        (any done in blocks[..index] { done.gives(entry) })
+          or (block.gives(entry) and entry.route.line < line)
       }
 
       invariant every last: Int {
-        if are_in_order(last, blocks[..index + 1]) { is_sorted_with(last, expanded.rows.values()) }
+        if are_in_order(last, blocks[..index + 1]) {
+          is_sorted_with(last, expanded.entries.values())
+        }
       }
 
-      expanded.put(block.row_for(line))
+      expanded.put(block.entry_for(line))
     }
   }
 

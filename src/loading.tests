@@ -1,7 +1,7 @@
 import unicode
 import ./messages
 import ./model {
-  AnyRow, Few, model_faults, model_rows, spelled_table, usual_ranges, without_bad_rows,
+  AnyRow, Few, model_faults, model_entries, spelled_table, usual_ranges, without_bad_rows,
 }
 import ./routes { Route, Trigger }
 import ./samples { declarations, route }
@@ -11,16 +11,16 @@ import ./samples { declarations, route }
 test "rows are numbered as an editor numbers the file's lines" {
   ending = each("\n", "\r\n")
   text = "\u{feff}{declarations}\n# UART\n40 1 5 level-high\n33 0 1 level-low".replace("\n", ending)
-  loaded = load(text).routed
+  loaded = load(text).table
   expect loaded.ranges == Ranges {
     lines: Range { low: 32, high: 255 },
     cores: Range { low: 0, high: 3 },
     priorities: Range { low: 1, high: 7 },
   }
 
-  expect loaded.rows.values() == [
-    Row { origin: :row(6), route: route(40, 1, 5) },
-    Row { origin: :row(7), route: route(33, 0, 1, :level_low) },
+  expect loaded.entries.values() == [
+    Entry { origin: :row(6), route: route(40, 1, 5) },
+    Entry { origin: :row(7), route: route(33, 0, 1, :level_low) },
   ]
 }
 
@@ -33,7 +33,7 @@ test "no character that may end a line hides a route, and a comment may hold any
   for code in 0..=0xffff {
     c = Char.of(u32(code)) else continue
     text = "{declarations}32 0 1 level-low # timer{c}33 0 1 level-low"
-    count = some(load(text).routed.rows.size) catch _ { none }
+    count = some(load(text).table.entries.size) catch _ { none }
     expected: Int? = if c == '\n' { 2 } else if may_end_a_line(c) { none } else { 1 }
     expect (code, count) == (code, expected)
   }
@@ -72,7 +72,7 @@ test "a range applies to the routes above it too" {
 
 // Routes and spans
 
-test "a table may have no routes" { expect load(declarations).routed.rows.is_empty() }
+test "a table may have no routes" { expect load(declarations).table.entries.is_empty() }
 
 test "a table is accepted, with all its routes, exactly when it keeps the rules" (
   written: List<(Few, Few, Few, Trigger)>,
@@ -85,7 +85,7 @@ test "a table is accepted, with all its routes, exactly when it keeps the rules"
     is_in_range = listed.all(one => one.line <= 8 and one.core <= 7 and one.priority >= 1)
     is_unique = listed.all(one => listed.count(other => other.line == one.line) == 1)
     if is_in_range and is_unique {
-      expect load(text).routed.routes() == listed
+      expect load(text).table.routes() == listed
     } else {
       expect load(text) fails Rejected { .. }
     }
@@ -108,12 +108,12 @@ test "a line that's listed again is reported, even if its first row is out of ra
 test "a span routes each of its lines, where it's written" {
   expect load(
     "{declarations}50 0 1 level-high\n40-41 1 3 level-high\n33-33 2 1 level-high"
-  ).routed.rows.values()
+  ).table.entries.values()
     == [
-      Row { origin: :row(4), route: route(50, 0, 1) },
-      Row { origin: :row(5), route: route(40, 1, 3) },
-      Row { origin: :row(5), route: route(41, 1, 3) },
-      Row { origin: :row(6), route: route(33, 2, 1) },
+      Entry { origin: :row(4), route: route(50, 0, 1) },
+      Entry { origin: :row(5), route: route(40, 1, 3) },
+      Entry { origin: :row(5), route: route(41, 1, 3) },
+      Entry { origin: :row(6), route: route(33, 2, 1) },
     ]
 }
 
@@ -127,7 +127,7 @@ test "a span is refused for its lowest line that's out of range" {
 // Reserved rows
 
 test "reserved rows may overlap, but have to be in range" {
-  expect load("{declarations}reserved 32-255\nreserved 40\nreserved 40").routed.rows.is_empty()
+  expect load("{declarations}reserved 32-255\nreserved 40\nreserved 40").table.entries.is_empty()
   expect load("{declarations}reserved 250-300\n251 0 1 level-low\nreserved 31") fails Rejected {
     problems: [
       :refused(4, :out_of_range(:line, 256, _)),
@@ -174,5 +174,5 @@ test "the rows that are reported are those at fault, once each and in order" (dr
 
 test "without its bad rows, a table has the model's routes in order" (drawn: List<AnyRow>) {
   rows = without_bad_rows(each(drawn + usual_ranges, usual_ranges + drawn))
-  expect load(spelled_table(rows)).routed.rows.values() == model_rows(rows)
+  expect load(spelled_table(rows)).table.entries.values() == model_entries(rows)
 }

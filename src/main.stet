@@ -84,15 +84,15 @@ fn read_table(file: Path, given: [Route]) -> Table {
   // What's loaded is the table in that text, and no --route is for a line that it reserves.
   claim if succeeds {
     last loading.load(text) returned loaded
-      and is_table_of(text.lines(), loaded.routed)
+      and is_table_of(text.lines(), loaded.table)
       and avoid_reserved(text.lines(), given)
   }
 
   // Only the given routes change it.
   claim if succeeds {
     last loading.load returned loaded
-      and is_overridden(loaded.routed, given, result)
-      and (not given.is_empty() or identical(loaded.routed, result))
+      and is_overridden(loaded.table, given, result)
+      and (not given.is_empty() or identical(loaded.table, result))
   }
 
   // Bytes that aren't UTF-8 are harmless in a comment, and anywhere else the row is refused.
@@ -101,7 +101,7 @@ fn read_table(file: Path, given: [Route]) -> Table {
 }
 
 fn print_summary(source: Table, blob: [u8]) {
-  routes = source.rows.size.with_noun("route", "routes")
+  routes = source.entries.size.with_noun("route", "routes")
   Log.line(system.unquoted_line("ok: {routes} packed into {blob.size} bytes and decoded exactly"))
 }
 
@@ -218,11 +218,11 @@ fn main() -> u8 {
     every mismatch in found.mismatches { is_printed(messages.describe_mismatch(mismatch)) }
   }
 
-  // So a row that didn't come back exactly once is printed, with its own number or `--route`.
+  // So an entry that didn't come back exactly once is printed, with its row's number or `--route`.
   claim after verify(source, _) failed Mismatched(found) {
-    every _, row in source.rows {
-      if names(found.mismatches, row) {
-        any complain(_, message) returned _ { messages.names_origin(message, row.origin) }
+    every _, entry in source.entries {
+      if names(found.mismatches, entry) {
+        any complain(_, message) returned _ { messages.names_origin(message, entry.origin) }
       }
     }
   }

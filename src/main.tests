@@ -34,8 +34,8 @@ test "a missing file or argument exits with 2" with scenarios {
 
 test "a route that's out of range fails the check, and its row is named" {
   // The blob has core 3, which fits in the field but which the board doesn't have.
-  source = loading.load(board_text).routed
-  blob = packing.pack(loading.load(board_text.replace("0-2", "0-3").replace("33 1", "33 3")).routed)
+  source = loading.load(board_text).table
+  blob = packing.pack(loading.load(board_text.replace("0-2", "0-3").replace("33 1", "33 3")).table)
 
   sim.allow_panics(1)
   verify(source, blob) catch Mismatched(found) {
@@ -50,7 +50,7 @@ test "a route that's out of range fails the check, and its row is named" {
 }
 
 test "a blob with any one bit flipped fails the check" {
-  source = loading.load(board_text).routed
+  source = loading.load(board_text).table
   var blob = packing.pack(source)
   bit = each(0..8 * 21)
   blob[bit / 8] ^= u8(1) << (bit % 8)

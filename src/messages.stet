@@ -6,7 +6,7 @@ import ./output { Unsuitable }
 import ./overriding { Unusable }
 import ./refusals { Refusal }
 import ./routes { Range, Route, Trigger }
-import ./routing { Origin, Row }
+import ./routing { Origin, Entry }
 import ./syntax { Mistake }
 
 pub spec fn names_row(message: [u8], number: Int) -> Bool { message.starts_with("row {number}: ") }
@@ -92,21 +92,21 @@ pub fn describe_undecoded(undecoded: Undecoded) -> Text {
 }
 
 pub fn describe_mismatch(mismatch: Mismatch) -> Text {
-  claim if mismatch is :changed(row, _) | :repeated(row, _) | :missing(row) {
-    names_origin(result, row.origin)
+  claim if mismatch is :changed(entry, _) | :repeated(entry, _) | :missing(entry) {
+    names_origin(result, entry.origin)
   }
 
   match mismatch {
-    :changed(row, decoded) => "{written(row)}, but the decoder returned {spelled(decoded)}"
-    :repeated(row, decoded) =>
-      "{written(row)}, but the decoder returned that line again, as {spelled(decoded)}"
-    :missing(row) => "{written(row)}, but the decoder returned no valid route for that line"
+    :changed(entry, decoded) => "{written(entry)}, but the decoder returned {spelled(decoded)}"
+    :repeated(entry, decoded) =>
+      "{written(entry)}, but the decoder returned that line again, as {spelled(decoded)}"
+    :missing(entry) => "{written(entry)}, but the decoder returned no valid route for that line"
     :unlisted(decoded) => "the decoder returned {spelled(decoded)}, but no row has that line"
     :invalid(position) =>
       "the decoder's route {position} is outside the declared ranges, or the decoder panicked on it"
   }
 }
 
-fn written(row: Row) -> Text { "{row.origin.spelled()}: wrote {spelled(row.route)}" }
+fn written(entry: Entry) -> Text { "{entry.origin.spelled()}: wrote {spelled(entry.route)}" }
 
 fn spelled(route: Route) -> Text { "`{route.spelled()}`" }

@@ -1,7 +1,7 @@
 // A slow model of a table and of --route, written from README.md and NOTES.md. It shares no logic
 // with the code that it checks.
 import ./routes { Field, Route }
-import ./routing { Row }
+import ./routing { Entry }
 import ./samples { route }
 
 // There are few numbers, so that rows often share lines, and some numbers are out of range.
@@ -133,7 +133,7 @@ pub fn without_bad_rows(all: [AnyRow]) -> List<AnyRow> {
   List.filled_by(all.size, at => if model_fault(all, at) is none { all[at] } else { :comment })
 }
 
-pub fn model_rows(rows: [AnyRow]) -> List<Row> {
+pub fn model_entries(rows: [AnyRow]) -> List<Entry> {
   var routed = List<(Int, u32)>()
   for index, row in rows {
     for line in row.listed() { routed.push((index, line)) }
@@ -145,7 +145,7 @@ pub fn model_rows(rows: [AnyRow]) -> List<Row> {
     }
   }
 
-  routed.map(((index, line)) => Row {
+  routed.map(((index, line)) => Entry {
     origin: :row(index + 1),
     route: route(
       line,
@@ -172,16 +172,16 @@ pub fn model_route_fault(rows: [AnyRow], given: Route) -> Text? {
   "line {given.line} is reserved in row {first + 1}"
 }
 
-pub fn model_overridden(rows: [AnyRow], given: [Route]) -> List<Row> {
-  var routed = model_rows(rows)
+pub fn model_overridden(rows: [AnyRow], given: [Route]) -> List<Entry> {
+  var entries = model_entries(rows)
   for one in given {
-    row = Row { origin: :command_line, route: one }
-    if routed.find_where(other => other.route.line == one.line) is some(at) {
-      routed[at] = row
+    entry = Entry { origin: :command_line, route: one }
+    if entries.find_where(other => other.route.line == one.line) is some(at) {
+      entries[at] = entry
     } else {
-      routed.push(row)
+      entries.push(entry)
     }
   }
 
-  routed
+  entries
 }

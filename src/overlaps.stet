@@ -5,9 +5,10 @@ import ./routes { Range }
 // The lowest line that a range shares, and the index of the first range that it shares it with.
 pub data Overlap { line: u32, first: Int }
 
-data Entry { index: Int, range: Range }
+// A range, with its place in the list that it came from.
+data Item { index: Int, range: Range }
 
-spec fn Entry.is_from(self, ranges: [Range]) -> Bool {
+spec fn Item.is_from(self, ranges: [Range]) -> Bool {
   0 <= @index < ranges.size and ranges[@index] == @range
 }
 
@@ -33,10 +34,10 @@ pub spec fn Overlap.is_real(self, index: Int, ranges: [Range], others: [Range]) 
     and others[@first].has(@line)
 }
 
-// Entries that start at the same line stay in order.
-fn by_start(ranges: [Range]) -> List<Entry> {
-  claim every entry in result { entry.is_from(ranges) }
-  claim every index, range in ranges { result.has(Entry { index, range }) }
+// Items that start at the same line stay in order.
+fn by_start(ranges: [Range]) -> List<Item> {
+  claim every item in result { item.is_from(ranges) }
+  claim every index, range in ranges { result.has(Item { index, range }) }
   claim every later in 0..result.size {
     every earlier in 0..later {
       result[earlier].range.low <= result[later].range.low
@@ -44,43 +45,43 @@ fn by_start(ranges: [Range]) -> List<Entry> {
     }
   }
 
-  var entries = List.filled_by(ranges.size, index => Entry { index, range: ranges[index] })
-  entries.sort_by_int(entry => Int(entry.range.low))
-  entries
+  var items = List.filled_by(ranges.size, index => Item { index, range: ranges[index] })
+  items.sort_by_int(item => Int(item.range.low))
+  items
 }
 
-// The entries that the sweep has reached. Those that have ended are dropped as they come first.
-type Reached { entries: Heap<Entry> = Heap() }
+// The items that the sweep has reached. Those that have ended are dropped as they come first.
+type Reached { heap: Heap<Item> = Heap() }
 
-fn is_earlier(one: Entry, other: Entry) -> Bool { one.index < other.index }
+fn is_earlier(one: Item, other: Item) -> Bool { one.index < other.index }
 
-spec fn Reached.has(self, entry: Entry) -> Bool { @entries.items().has(entry) }
+spec fn Reached.has(self, item: Item) -> Bool { @heap.items().has(item) }
 
-fn Reached.add(edit self, entry: Entry) {
-  claim every other: Entry { @has(other) == (other == entry or (old self).has(other)) }
+fn Reached.add(edit self, item: Item) {
+  claim every other: Item { @has(other) == (other == item or (old self).has(other)) }
 
-  @entries.push(entry, is_earlier)
+  @heap.push(item, is_earlier)
 }
 
-// Returns the first entry that goes as far as this line. Later calls can't ask about a lower one.
-fn Reached.first_at(edit self, line: u32) -> Entry? {
-  claim every entry: Entry {
-    if @has(entry) { (old self).has(entry) }
+// Returns the first item that goes as far as this line. Later calls can't ask about a lower one.
+fn Reached.first_at(edit self, line: u32) -> Item? {
+  claim every item: Item {
+    if @has(item) { (old self).has(item) }
   }
 
-  claim every entry: Entry {
-    if (old self).has(entry) { @has(entry) or entry.range.high < line }
+  claim every item: Item {
+    if (old self).has(item) { @has(item) or item.range.high < line }
   }
 
   claim if result is some(first) {
     @has(first) and first.range.high >= line
   } else {
-    @entries.is_empty()
+    @heap.is_empty()
   }
 
-  while @entries.peek() is some(first) {
+  while @heap.peek() is some(first) {
     if first.range.high >= line { return first }
-    @entries.pop(is_earlier)
+    @heap.pop(is_earlier)
   }
 
   none
@@ -95,42 +96,42 @@ pub fn with_earlier(ranges: [Range]) -> Map<Int, Overlap> {
   claim if result.is_empty() { are_all_apart(ranges) }
 
   var found = Map<Int, Overlap>(), reached = Reached {}
-  entries = by_start(ranges)
-  for at, entry in entries {
-    invariant every other: Entry {
-      if reached.has(other) { entries[..at].has(other) }
+  items = by_start(ranges)
+  for at, item in items {
+    invariant every other: Item {
+      if reached.has(other) { items[..at].has(other) }
     }
 
-    invariant at == entries.size or every passed in entries[..at] {
-      reached.has(passed) or passed.range.high < entries[at].range.low
+    invariant at == items.size or every passed in items[..at] {
+      reached.has(passed) or passed.range.high < items[at].range.low
     }
 
     invariant if found.is_empty() {
       every later in 0..at {
-        every earlier in 0..later { entries[earlier].range.high < entries[later].range.low }
+        every earlier in 0..later { items[earlier].range.high < items[later].range.low }
       }
     }
 
-    line = entry.range.low
+    line = item.range.low
 
     // Of the ranges that hold this line, all but the first have their overlap already.
     if reached.first_at(line) is some(other) {
-      later = max(entry.index, other.index)
+      later = max(item.index, other.index)
       if not found.has(later) {
-        found[later] = Overlap { line, first: min(entry.index, other.index) }
+        found[later] = Overlap { line, first: min(item.index, other.index) }
       }
     }
 
-    reached.add(entry)
+    reached.add(item)
   }
 
   found
 }
 
-// It holds all the passed entries that go as far as this line, and none that starts after it.
-spec fn Reached.is_sweep_of(self, passed: [Entry], line: Int, ranges: [Range]) -> Bool {
-  (every entry in passed { @has(entry) or entry.range.high < line }) and every entry: Entry {
-    if @has(entry) { entry.is_from(ranges) and entry.range.low <= line }
+// It holds all the passed items that go as far as this line, and none that starts after it.
+spec fn Reached.is_sweep_of(self, passed: [Item], line: Int, ranges: [Range]) -> Bool {
+  (every item in passed { @has(item) or item.range.high < line }) and every item: Item {
+    if @has(item) { item.is_from(ranges) and item.range.low <= line }
   }
 }
 
@@ -145,19 +146,19 @@ pub fn with_others(ranges: [Range], others: [Range]) -> Map<Int, Overlap> {
   if ranges.is_empty() or others.is_empty() { return found }
 
   ahead = by_start(others)
-  entries = by_start(ranges)
+  items = by_start(ranges)
   spec var swept = 0
-  for at, entry in entries {
-    invariant every done in entries[..at] {
+  for at, item in items {
+    invariant every done in items[..at] {
       found.has(done.index) or every other in ahead { are_apart(done.range, other.range) }
     }
 
-    invariant at == entries.size or swept <= entries[at].range.low
+    invariant at == items.size or swept <= items[at].range.low
 
     // Whichever of the others holds the line that the sweep is at is still in `reached`.
     invariant 0 <= next <= ahead.size and reached.is_sweep_of(ahead[..next], swept, others)
 
-    Range { low, high } = entry.range
+    Range { low, high } = item.range
     spec swept = Int(low)
     while next < ahead.size and ahead[next].range.low <= low {
       invariant 0 <= next <= ahead.size and reached.is_sweep_of(ahead[..next], swept, others)
@@ -167,9 +168,9 @@ pub fn with_others(ranges: [Range], others: [Range]) -> Map<Int, Overlap> {
     }
 
     if reached.first_at(low) is some(other) {
-      found[entry.index] = Overlap { line: low, first: other.index }
+      found[item.index] = Overlap { line: low, first: other.index }
     } else if ahead.get(next) is some(other) and other.range.low <= high {
-      found[entry.index] = Overlap { line: other.range.low, first: other.index }
+      found[item.index] = Overlap { line: other.range.low, first: other.index }
     }
   }
 
@@ -206,9 +207,9 @@ pub fn gaps(whole: Range, ranges: [Range]) -> List<Range> {
   claim result.sum(gap => gap.size()) == count_free(ranges, whole.low, whole.high + 1)
 
   var found = List<Range>(), next = Int(whole.low)
-  entries = by_start(ranges)
-  for at, entry in entries {
-    invariant every passed in entries[..at] { passed.range.high < next }
+  items = by_start(ranges)
+  for at, item in items {
+    invariant every passed in items[..at] { passed.range.high < next }
     invariant every gap in found { gap.high < next }
     invariant every line: u32 {
       is_free(found, line) != (whole.has(line) and line < next and is_free(ranges, line))
@@ -218,17 +219,17 @@ pub fn gaps(whole: Range, ranges: [Range]) -> List<Range> {
       == count_free(ranges, whole.low, min(next, whole.high + 1))
 
     spec start = min(next, whole.high + 1)
-    spec middle = max(start, min(entry.range.low, whole.high + 1))
+    spec middle = max(start, min(item.range.low, whole.high + 1))
     proof count_over_free(ranges, whole.low, start, middle)
     proof count_over_taken(
       ranges,
       whole.low,
       middle,
-      min(max(next, entry.range.high + 1), whole.high + 1),
+      min(max(next, item.range.high + 1), whole.high + 1),
     )
-    last = min(Int(entry.range.low) - 1, Int(whole.high))
+    last = min(Int(item.range.low) - 1, Int(whole.high))
     if next <= last { found.push(Range { low: u32(next), high: u32(last) }) }
-    next = max(next, Int(entry.range.high) + 1)
+    next = max(next, Int(item.range.high) + 1)
   }
 
   proof count_over_free(ranges, whole.low, min(next, whole.high + 1), whole.high + 1)

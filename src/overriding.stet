@@ -3,7 +3,7 @@ import ./loading { Loaded, Reservation }
 import ./overlaps
 import ./refusals { Refusal }
 import ./routes { Range, Ranges, Route }
-import ./routing { Row, Table }
+import ./routing { Entry, Table }
 import ./syntax { Mistake, route_meant }
 
 // Why a --route can't be used.
@@ -57,12 +57,13 @@ pub spec fn is_overridden(written: Table, routes: [Route], source: Table) -> Boo
   lines = routes.map(route => route.line)
   source.ranges == written.ranges
     and (every route in routes {
-      source.rows.get(route.line) == Row { origin: :command_line, route }
+      source.entries.get(route.line) == Entry { origin: :command_line, route }
     })
     and (every line: u32 {
-      lines.has(line) or source.rows.get(line) == written.rows.get(line)
+      lines.has(line) or source.entries.get(line) == written.entries.get(line)
     })
-    and source.rows.keys() == written.rows.keys() + lines.filter(line => not written.rows.has(line))
+    and source.entries.keys()
+      == written.entries.keys() + lines.filter(line => not written.entries.has(line))
 }
 
 spec fn is_usable(ranges: Ranges, reservations: [Reservation], route: Route) -> Bool {
@@ -72,13 +73,13 @@ spec fn is_usable(ranges: Ranges, reservations: [Reservation], route: Route) -> 
 
 pub fn apply(take loaded: Loaded, routes: [Route]) -> Table fails Unusable {
   proved require have_own_lines(routes)
-  claim if succeeds { is_overridden(loaded.routed, routes, result) }
-  claim if succeeds and routes.is_empty() { identical(result, loaded.routed) }
+  claim if succeeds { is_overridden(loaded.table, routes, result) }
+  claim if succeeds and routes.is_empty() { identical(result, loaded.table) }
   claim succeeds
-    == every route in routes { is_usable(loaded.routed.ranges, loaded.reservations, route) }
+    == every route in routes { is_usable(loaded.table.ranges, loaded.reservations, route) }
 
-  spec written = loaded.routed
-  Loaded { routed, reservations } = take loaded
+  spec written = loaded.table
+  Loaded { table: routed, reservations } = take loaded
   reserved = overlaps.with_others(
     routes.map(route => Range.single(route.line)),
     reservations.map(reservation => reservation.lines),
@@ -98,7 +99,7 @@ pub fn apply(take loaded: Loaded, routes: [Route]) -> Table fails Unusable {
       fail Unusable.refused(route, :reserved(route.line, reservations[overlap.first].row))
     }
 
-    source.put(Row { origin: :command_line, route })
+    source.put(Entry { origin: :command_line, route })
   }
 
   source

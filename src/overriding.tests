@@ -45,6 +45,6 @@ test "each --route is refused as the model says, or takes the model's place" (
 
     expect model_route_fault(rows, next) is none
     given.push(next)
-    expect routed.rows.values() == model_overridden(rows, given)
+    expect routed.entries.values() == model_overridden(rows, given)
   }
 }

@@ -57,7 +57,7 @@ pub fn pack(source: Table) -> List<u8> {
   priority_width = width_of(source.ranges.priorities)
 
   var header = concat([magic, [u8(line_width), u8(core_width), u8(priority_width)]])
-  header.put_le64(u64(source.rows.size))
+  header.put_le64(u64(source.entries.size))
 
   spec header_bytes = header
   spec widths = Widths { line: line_width, core: core_width, priority: priority_width }

@@ -25,12 +25,12 @@ fn model_pack(source: Table) -> List<u8> {
   priorities = model_width(source.ranges.priorities.high)
 
   var fields: List<(Int, Int)> = [(0x49, 8), (0x52, 8), (0x54, 8), (0x31, 8)]
-  fields.extend([(lines, 8), (cores, 8), (priorities, 8), (source.rows.size, 64)])
-  for _, row in source.rows {
-    fields.push((Int(row.route.line), lines))
-    fields.push((Int(row.route.core), cores))
-    fields.push((Int(row.route.priority), priorities))
-    fields.push((model_code(row.route.trigger), 2))
+  fields.extend([(lines, 8), (cores, 8), (priorities, 8), (source.entries.size, 64)])
+  for _, entry in source.entries {
+    fields.push((Int(entry.route.line), lines))
+    fields.push((Int(entry.route.core), cores))
+    fields.push((Int(entry.route.priority), priorities))
+    fields.push((model_code(entry.route.trigger), 2))
   }
 
   bits = fields.flat_map(((value, width)) => List.filled_by(width, at => (value >> at) & 1))

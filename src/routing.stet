@@ -12,27 +12,30 @@ pub fn Origin.spelled(self) -> Text {
   }
 }
 
-pub data Row { origin: Origin, route: Route }
+// One route of a table. A span or the default gives many, and a --route gives one.
+pub data Entry { origin: Origin, route: Route }
 
-// The rows are in the order that they were added, under their interrupt lines.
-pub type Table { pub readonly ranges: Ranges, pub readonly rows: Map<u32, Row> }
+// The entries are in the order that they were added, under their lines.
+pub type Table { pub readonly ranges: Ranges, pub readonly entries: Map<u32, Entry> }
   // No line has two routes, since each route is under its own line.
-  claim every line, row in @rows { row.route.line == line }
-  claim every _, row in @rows { @ranges.allow(row.route) }
+  claim every line, entry in @entries { entry.route.line == line }
+  claim every _, entry in @entries { @ranges.allow(entry.route) }
 
 pub fn Table.new(ranges: Ranges) -> Table {
-  claim result.ranges == ranges and result.rows.is_empty()
+  claim result.ranges == ranges and result.entries.is_empty()
 
-  Table { ranges, rows: Map() }
+  Table { ranges, entries: Map() }
 }
 
-// The row takes the place of any that has its line, and otherwise comes last.
-pub fn Table.put(edit self, row: Row) {
-  proved require @ranges.allow(row.route)
-  claim @ranges == old @ranges and @rows.get(row.route.line) == row
-  claim if not (old @rows).has(row.route.line) { @rows.values() == (old @rows).values() + [row] }
+// The entry takes the place of any that has its line, and otherwise comes last.
+pub fn Table.put(edit self, entry: Entry) {
+  proved require @ranges.allow(entry.route)
+  claim @ranges == old @ranges and @entries.get(entry.route.line) == entry
+  claim if not (old @entries).has(entry.route.line) {
+    @entries.values() == (old @entries).values() + [entry]
+  }
 
-  @rows[row.route.line] = row
+  @entries[entry.route.line] = entry
 }
 
-pub fn Table.routes(self) -> List<Route> { @rows.map((_, row) => row.route) }
+pub fn Table.routes(self) -> List<Route> { @entries.map((_, entry) => entry.route) }

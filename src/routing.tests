@@ -5,7 +5,7 @@ test "a route takes the place of its line's, or else comes last" {
   expect table_of(edges).routes() == edges
 
   var source = table_of(edges)
-  source.put(Row { origin: :command_line, route: route(255, 1, 3) })
+  source.put(Entry { origin: :command_line, route: route(255, 1, 3) })
   expect source.routes() == [route(255, 1, 3), route(32, 0, 1)]
 }
 

@@ -1,6 +1,6 @@
 // Routes and tables that the tests share.
 import ./routes { Range, Ranges, Route, Trigger }
-import ./routing { Row, Table }
+import ./routing { Entry, Table }
 
 // The first three rows of most tables in the tests.
 pub const declarations = "lines 32-255\ncores 0-3\npriorities 1-7\n"
@@ -31,7 +31,7 @@ pub fn route(line: u32, core: u32, priority: u32, trigger: Trigger = :level_high
 pub fn table_of(routes: [Route], ranges: Ranges = board_ranges) -> Table {
   var built = Table.new(ranges)
   for index, each_route in routes {
-    built.put(Row { origin: :row(index + 1), route: each_route })
+    built.put(Entry { origin: :row(index + 1), route: each_route })
   }
 
   built
@@ -48,8 +48,8 @@ pub fn AnyTable.build(self) -> Table {
     line = reduce(drawn.line, ranges.lines)
     core = reduce(drawn.core, ranges.cores)
     priority = reduce(drawn.priority, ranges.priorities)
-    if built.rows.has(line) { continue }
-    built.put(Row { origin: :row(index + 1), route: route(line, core, priority, drawn.trigger) })
+    if built.entries.has(line) { continue }
+    built.put(Entry { origin: :row(index + 1), route: route(line, core, priority, drawn.trigger) })
   }
 
   built

@@ -1,13 +1,15 @@
 // What a table's text says as a whole, according to README.md. Only claims use it. `lines` are the
 // lines of the file, and rows count from 1.
 import ./routes { Field, Range, Route, Settings }
-import ./routing { Row, Table }
+import ./routing { Entry, Table }
 import ./syntax { Statement, meaning }
 
 // The table has the routes and ranges that are written in these lines of a file, and no others.
 pub spec fn is_table_of(lines: [Str], source: Table) -> Bool {
   (every number in 1..=lines.size { is_in_table(lines, number, source) })
-    and (every _, row in source.rows { is_written(lines, row) or is_defaulted(lines, row) })
+    and (every _, entry in source.entries {
+      is_written(lines, entry) or is_defaulted(lines, entry)
+    })
     and (every field: Field { is_declared(lines, field, source.ranges.range(field)) })
 }
 
@@ -32,7 +34,7 @@ pub spec fn is_in_table(lines: [Str], number: Int, source: Table) -> Bool {
     }
     some(:reserved(range)) => source.ranges.lines.has(range.low)
       and source.ranges.lines.has(range.high)
-      and every at, _ in source.rows { not range.has(at) }
+      and every at, _ in source.entries { not range.has(at) }
     some(:default(settings)) => source.ranges.cores.has(settings.core)
       and source.ranges.priorities.has(settings.priority)
       and every at: u32 {
@@ -44,7 +46,9 @@ pub spec fn is_in_table(lines: [Str], number: Int, source: Table) -> Bool {
 }
 
 pub spec fn has_route(source: Table, number: Int, route: Route) -> Bool {
-  source.rows.get(route.line) is some(row) and row.origin == :row(number) and row.route == route
+  source.entries.get(route.line) is some(entry)
+    and entry.origin == :row(number)
+    and entry.route == route
 }
 
 pub spec fn statement_in(lines: [Str], row: Int) -> Statement? {
@@ -70,8 +74,8 @@ pub spec fn avoid_reserved(lines: [Str], routes: [Route]) -> Bool {
   }
 }
 
-pub spec fn is_written(lines: [Str], row: Row) -> Bool {
-  row.origin is :row(number) and route_in(lines, number, row.route.line) == row.route
+pub spec fn is_written(lines: [Str], entry: Entry) -> Bool {
+  entry.origin is :row(number) and route_in(lines, number, entry.route.line) == entry.route
 }
 
 // No row lists or reserves this line.
@@ -85,11 +89,11 @@ pub spec fn is_default(lines: [Str], row: Int) -> Bool {
   statement_in(lines, row) is some(:default(_))
 }
 
-pub spec fn is_defaulted(lines: [Str], row: Row) -> Bool {
-  row.origin is :row(number)
+pub spec fn is_defaulted(lines: [Str], entry: Entry) -> Bool {
+  entry.origin is :row(number)
     and statement_in(lines, number) is some(:default(settings))
-    and row.route == settings.route(row.route.line)
-    and is_left(lines, row.route.line)
+    and entry.route == settings.route(entry.route.line)
+    and is_left(lines, entry.route.line)
 }
 
 pub spec fn declares(lines: [Str], row: Int, field: Field) -> Bool {
@@ -102,13 +106,13 @@ pub spec fn is_declared(lines: [Str], field: Field, range: Range) -> Bool {
   any line in lines { meaning(line) == some(:declaration(field, range)) }
 }
 
-pub spec fn is_in_order(lines: [Str], rows: [Row]) -> Bool {
-  every later in 0..rows.size {
-    every earlier in 0..later { comes_before(lines, rows[earlier], rows[later]) }
+pub spec fn is_in_order(lines: [Str], entries: [Entry]) -> Bool {
+  every later in 0..entries.size {
+    every earlier in 0..later { comes_before(lines, entries[earlier], entries[later]) }
   }
 }
 
-spec fn comes_before(lines: [Str], one: Row, other: Row) -> Bool {
+spec fn comes_before(lines: [Str], one: Entry, other: Entry) -> Bool {
   :row(number) = one.origin else return false
   :row(other_number) = other.origin else return false
   if number == other_number { return one.route.line < other.route.line }

@@ -9,10 +9,10 @@ spec fn range_text(range: Range) -> [u8] {
   signed_decimal(range.low) + "-" + signed_decimal(range.high)
 }
 
-spec fn route_text(row: Row) -> [u8] {
-  signed_decimal(row.route.line) + " " + (
-    signed_decimal(row.route.core) + " "
-      + (signed_decimal(row.route.priority) + " " + (row.route.trigger.word.bytes + " "))
+spec fn route_text(entry: Entry) -> [u8] {
+  signed_decimal(entry.route.line) + " " + (
+    signed_decimal(entry.route.core) + " "
+      + (signed_decimal(entry.route.priority) + " " + (entry.route.trigger.word.bytes + " "))
   )
 }
 
@@ -23,14 +23,15 @@ spec fn comment_text(origin: Origin) -> [u8] {
   }
 }
 
-spec fn row_text(row: Row) -> [u8] { route_text(row) + "#" + comment_text(row.origin) }
+spec fn row_text(entry: Entry) -> [u8] { route_text(entry) + "#" + comment_text(entry.origin) }
 
-spec fn rows_text(rows: [Row]) -> [u8] { rows.flat_map(row => row_text(row) + "\n") }
+spec fn rows_text(entries: [Entry]) -> [u8] { entries.flat_map(entry => row_text(entry) + "\n") }
 
 spec fn text_of(source: Table) -> [u8] {
   declaration_text(:line, source.ranges.lines) + "\n" + (
     declaration_text(:core, source.ranges.cores) + "\n" + (
-      declaration_text(:priority, source.ranges.priorities) + "\n" + rows_text(source.rows.values())
+      declaration_text(:priority, source.ranges.priorities) + "\n"
+        + rows_text(source.entries.values())
     )
   )
 }
@@ -72,40 +73,40 @@ proof fn declaration_reads_back(field: Field, range: Range) {
   prove text.word_list() == [field.plural.bytes, range_text(range)]
 }
 
-proof fn row_reads_back(row: Row) {
-  claim is_plain(row_text(row)) and meaning(row_text(row)) == some(:route(row.route))
+proof fn row_reads_back(entry: Entry) {
+  claim is_plain(row_text(entry)) and meaning(row_text(entry)) == some(:route(entry.route))
 
-  digits_read_back(row.route.line)
-  digits_read_back(row.route.core)
-  digits_read_back(row.route.priority)
-  line = signed_decimal(row.route.line)
-  core = signed_decimal(row.route.core)
-  priority = signed_decimal(row.route.priority)
-  trigger = row.route.trigger.word.bytes
-  prove is_word(trigger) and trigger_meant(trigger) == row.route.trigger
+  digits_read_back(entry.route.line)
+  digits_read_back(entry.route.core)
+  digits_read_back(entry.route.priority)
+  line = signed_decimal(entry.route.line)
+  core = signed_decimal(entry.route.core)
+  priority = signed_decimal(entry.route.priority)
+  trigger = entry.route.trigger.word.bytes
+  prove is_word(trigger) and trigger_meant(trigger) == entry.route.trigger
 
   word_splits_off(trigger, [])
   word_splits_off(priority, trigger + " ")
   word_splits_off(core, priority + " " + (trigger + " "))
   word_splits_off(line, core + " " + (priority + " " + (trigger + " ")))
-  prove route_text(row).word_list() == [line, core, priority, trigger]
+  prove route_text(entry).word_list() == [line, core, priority, trigger]
 
-  comment = comment_text(row.origin)
+  comment = comment_text(entry.origin)
   prove is_plain(comment)
   prove not looks_broken(comment)
-  prove is_plain(row_text(row))
-  prove row_text(row).cut('#') == (route_text(row), some(comment))
+  prove is_plain(row_text(entry))
+  prove row_text(entry).cut('#') == (route_text(entry), some(comment))
   prove line != "default"
 }
 
-proof fn rows_split(rows: [Row]) {
-  claim rows_text(rows).line_list() == rows.map(row => row_text(row))
+proof fn rows_split(entries: [Entry]) {
+  claim rows_text(entries).line_list() == entries.map(entry => row_text(entry))
 
-  if rows.size > 0 {
-    rows_split(rows[1..])
-    row_reads_back(rows[0])
-    prove rows_text(rows) == row_text(rows[0]) + "\n" + rows_text(rows[1..])
-    line_splits_off(row_text(rows[0]), rows_text(rows[1..]))
+  if entries.size > 0 {
+    rows_split(entries[1..])
+    row_reads_back(entries[0])
+    prove rows_text(entries) == row_text(entries[0]) + "\n" + rows_text(entries[1..])
+    line_splits_off(row_text(entries[0]), rows_text(entries[1..]))
   }
 }
 
@@ -118,11 +119,12 @@ proof fn list_reads_back(source: Table) {
   lines = declaration_text(:line, source.ranges.lines)
   cores = declaration_text(:core, source.ranges.cores)
   priorities = declaration_text(:priority, source.ranges.priorities)
-  rows = source.rows.values()
-  rows_split(rows)
-  line_splits_off(lines, cores + "\n" + (priorities + "\n" + rows_text(rows)))
-  prove text_of(source).line_list() == [lines, cores, priorities] + rows.map(row => row_text(row))
-  prove every row in rows { meaning(row_text(row)) == some(:route(row.route)) } by {
-    row_reads_back(row)
+  entries = source.entries.values()
+  rows_split(entries)
+  line_splits_off(lines, cores + "\n" + (priorities + "\n" + rows_text(entries)))
+  prove text_of(source).line_list()
+    == [lines, cores, priorities] + entries.map(entry => row_text(entry))
+  prove every entry in entries { meaning(row_text(entry)) == some(:route(entry.route)) } by {
+    row_reads_back(entry)
   }
 }

@@ -52,10 +52,10 @@ spec fn Draft.has_ranges(self, ranges: Ranges) -> Bool {
   every field: Field { @declarations.get(field)?.range == ranges.range(field) }
 }
 
-spec fn Block.gives(self, row: Row) -> Bool {
-  row.origin == :row(@row)
-    and @lines.has(row.route.line)
-    and row.route == @settings.route(row.route.line)
+spec fn Block.gives(self, entry: Entry) -> Bool {
+  entry.origin == :row(@row)
+    and @lines.has(entry.route.line)
+    and entry.route == @settings.route(entry.route.line)
 }
 
 // `has_problem`, in terms of the draft and not of the text.
@@ -205,11 +205,11 @@ spec fn has_block(source: Table, block: Block, end: Int) -> Bool {
 // The table has just these blocks' routes, and keeps their order.
 spec fn is_expansion(blocks: [Block], source: Table) -> Bool {
   (every block in blocks { has_block(source, block, block.lines.high + 1) })
-    and (every _, row in source.rows {
-      any block in blocks { block.gives(row) }
+    and (every _, entry in source.entries {
+      any block in blocks { block.gives(entry) }
     })
     and every last: Int {
-      if are_in_order(last, blocks) { is_sorted_with(last, source.rows.values()) }
+      if are_in_order(last, blocks) { is_sorted_with(last, source.entries.values()) }
     }
 }
 
@@ -230,12 +230,12 @@ spec fn are_in_order(last: Int, blocks: [Block]) -> Bool {
   }
 }
 
-spec fn is_sorted_with(last: Int, rows: [Row]) -> Bool {
-  every later, row in rows {
+spec fn is_sorted_with(last: Int, entries: [Entry]) -> Bool {
+  every later, entry in entries {
     every earlier in 0..later {
-      rows[earlier].origin is :row(above)
-        and row.origin is :row(number)
-        and precedes(last, above, rows[earlier].route.line, number, row.route.line)
+      entries[earlier].origin is :row(above)
+        and entry.origin is :row(number)
+        and precedes(last, above, entries[earlier].route.line, number, entry.route.line)
     }
   }
 }
@@ -268,7 +268,7 @@ proof fn order_is_right(lines: [Str], draft: Draft, defaulted: [Block], source: 
   require draft.is_reading_of(lines, lines.size), draft.problems.is_empty()
   require draft.leaves(source.ranges.lines, defaulted),
     is_expansion(draft.blocks + defaulted, source)
-  claim is_in_order(lines, source.rows.values())
+  claim is_in_order(lines, source.entries.values())
 
   last = draft.default?.row else 0
   prove every block in draft.blocks { block.row != last and not is_default(lines, block.row) }

@@ -117,7 +117,7 @@ proof fn table_reads_back(
   routes: [Route],
 ) {
   require header.size == 15, format.has_header_of(source, header), widths.are_in(header)
-  require routes == source.rows.values().map(row => row.route), blob.starts_with(header)
+  require routes == source.entries.values().map(entry => entry.route), blob.starts_with(header)
 
   spec written = bits_in(header) + table_bits(widths, routes)
   spec padding = 8 * blob.size - written.size

@@ -88,7 +88,7 @@ test "spans come in written order, and then the default's routes" with scenarios
       stderr: "ok: 8 routes packed into 28 bytes and decoded exactly\n",
     }
 
-    expect read_file_bytes("board.bin") == packing.pack(loading.load(listed).routed)
+    expect read_file_bytes("board.bin") == packing.pack(loading.load(listed).table)
   })
 }
 

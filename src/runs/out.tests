@@ -13,7 +13,7 @@ import /src/samples { board_text, declarations }
 test "--out saves the blob" with scenarios {
   with_table(board_text, () => {
     expect run_command("board.irq --out board.bin") == success
-    expect read_file_bytes("board.bin") == packing.pack(loading.load(board_text).routed)
+    expect read_file_bytes("board.bin") == packing.pack(loading.load(board_text).table)
   })
 }
 
