@@ -14,36 +14,36 @@ spec fn line_at(blob: [u8], index: Int) -> Int? {
 }
 
 pub proof fn reserved_line_has_no_route(
-  lines: [Str],
+  rows: [Str],
   written: Table,
   given: [Route],
   source: Table,
   blob: [u8],
   line: u32,
 ) {
-  require is_table_of(lines, written),
-    avoid_reserved(lines, given),
+  require is_table_of(rows, written),
+    avoid_reserved(rows, given),
     is_overridden(written, given, source),
     is_blob_of(source, blob)
-  require any row in 1..=lines.size { reserves(lines, row, line) }
+  require any row in 1..=rows.size { reserves(rows, row, line) }
   claim every index: Int { line_at(blob, index) != Int(line) }
 }
 
 pub proof fn default_leaves_no_line_out(
-  lines: [Str],
+  rows: [Str],
   written: Table,
   given: [Route],
   source: Table,
   blob: [u8],
   line: u32,
 ) {
-  require is_table_of(lines, written),
-    avoid_reserved(lines, given),
+  require is_table_of(rows, written),
+    avoid_reserved(rows, given),
     is_overridden(written, given, source),
     is_blob_of(source, blob)
-  require any row in 1..=lines.size { is_default(lines, row) }
+  require any row in 1..=rows.size { is_default(rows, row) }
   require source.ranges.lines.has(line),
-    every row in 1..=lines.size { not reserves(lines, row, line) }
+    every row in 1..=rows.size { not reserves(rows, row, line) }
   claim any index: Int { line_at(blob, index) == Int(line) }
 
   prove source.entries.has(line)

@@ -8,13 +8,13 @@ import ./syntax { looks_broken, meaning, number_meant, range_meant, trigger_mean
 
 // Read as a table, the text is the three declarations, and then every route in the blob's order.
 pub spec fn is_list_of(text: [u8], source: Table) -> Bool {
-  lines = text.line_list()
-  lines.size == 3 + source.entries.size
-    and meaning(lines[0]) == some(:declaration(:line, source.ranges.lines))
-    and meaning(lines[1]) == some(:declaration(:core, source.ranges.cores))
-    and meaning(lines[2]) == some(:declaration(:priority, source.ranges.priorities))
+  rows = text.line_list()
+  rows.size == 3 + source.entries.size
+    and meaning(rows[0]) == some(:declaration(:line, source.ranges.lines))
+    and meaning(rows[1]) == some(:declaration(:core, source.ranges.cores))
+    and meaning(rows[2]) == some(:declaration(:priority, source.ranges.priorities))
     and every index, entry in source.entries.values() {
-      meaning(lines[3 + index]) == some(:route(entry.route))
+      meaning(rows[3 + index]) == some(:route(entry.route))
     }
 }
 

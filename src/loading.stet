@@ -56,40 +56,39 @@ type Draft {
   problems: List<Problem> = [],
 }
 
-// The text really has this problem, in the rows that it names.
-spec fn has_problem(lines: [Str], problem: Problem) -> Bool {
+// The table really has this problem, in the rows that it names.
+spec fn has_problem(rows: [Str], problem: Problem) -> Bool {
   match problem {
-    :unreadable(row, _) => 1 <= row <= lines.size and meaning(lines[row - 1]) is none
+    :unreadable(row, _) => 1 <= row <= rows.size and meaning(rows[row - 1]) is none
     :declared_twice(row, field, first) =>
-      first < row and declares(lines, first, field) and declares(lines, row, field)
-    :second_default(row, first) =>
-      first < row and is_default(lines, first) and is_default(lines, row)
-    :undeclared(field) => every row in 1..=lines.size { not declares(lines, row, field) }
+      first < row and declares(rows, first, field) and declares(rows, row, field)
+    :second_default(row, first) => first < row and is_default(rows, first) and is_default(rows, row)
+    :undeclared(field) => every row in 1..=rows.size { not declares(rows, row, field) }
     :listed_twice(row, line, first) => first < row
-      and route_in(lines, first, line) is not none
-      and route_in(lines, row, line) is not none
-    :refused(row, :out_of_range(field, number, range)) => is_declared(lines, field, range)
-      and mentions(lines, row, field, number)
+      and route_in(rows, first, line) is not none
+      and route_in(rows, row, line) is not none
+    :refused(row, :out_of_range(field, number, range)) => is_declared(rows, field, range)
+      and mentions(rows, row, field, number)
       and not (range.low <= number <= range.high)
     :refused(row, :reserved(line, reserving)) =>
-      route_in(lines, row, line) is not none and reserves(lines, reserving, line)
+      route_in(rows, row, line) is not none and reserves(rows, reserving, line)
     :too_many_routes => any declared: Range {
-      is_declared(lines, :line, declared) and bulk_routes(lines, declared) > 1_000_000
+      is_declared(rows, :line, declared) and bulk_routes(rows, declared) > 1_000_000
     }
   }
 }
 
-spec fn has_problems(lines: [Str], problems: [Problem]) -> Bool {
-  every problem in problems { has_problem(lines, problem) }
+spec fn has_problems(rows: [Str], problems: [Problem]) -> Bool {
+  every problem in problems { has_problem(rows, problem) }
 }
 
 // These are all the rows of the text that reserve lines, and no others.
-pub spec fn are_reservations_of(lines: [Str], reservations: [Reservation]) -> Bool {
+pub spec fn are_reservations_of(rows: [Str], reservations: [Reservation]) -> Bool {
   (every reservation in reservations {
-    statement_in(lines, reservation.row) == some(:reserved(reservation.lines))
+    statement_in(rows, reservation.row) == some(:reserved(reservation.lines))
   })
-    and every row in 1..=lines.size {
-      if statement_in(lines, row) is some(:reserved(_)) {
+    and every row in 1..=rows.size {
+      if statement_in(rows, row) is some(:reserved(_)) {
         any reservation in reservations { reservation.row == row }
       }
     }
@@ -99,7 +98,7 @@ pub fn load(text: Str) -> Loaded fails Rejected {
   claim if succeeds { is_table_of(text.lines(), result.table) }
   claim if succeeds { are_reservations_of(text.lines(), result.reservations) }
   claim if succeeds {
-    every line in text.lines() { has_clear_bases(line) }
+    every row_text in text.lines() { has_clear_bases(row_text) }
   }
 
   // The routes are in the order that they were written, but for the default's, which come last.
@@ -124,8 +123,8 @@ pub fn load(text: Str) -> Loaded fails Rejected {
     not problems.is_empty() and has_problems(text.lines(), problems)
   }
 
-  lines = text.lines()
-  draft = read_rows(lines)
+  rows = text.lines()
+  draft = read_rows(rows)
   ranges = draft.ranges() else {
     undeclared = Field.all.filter(field => not draft.declarations.has(field))
     fail rejection(draft.problems + undeclared.map(field => Problem.undeclared(field)))
@@ -136,8 +135,8 @@ pub fn load(text: Str) -> Loaded fails Rejected {
     + draft.block_problems(ranges)
     + draft.reservation_problems(ranges)
     + draft.default_problems(ranges)
-  prove every problem in problems { has_problem(lines, problem) } by {
-    if draft.has_fault(ranges, problem) { fault_is_real(lines, draft, ranges, problem) }
+  prove every problem in problems { has_problem(rows, problem) } by {
+    if draft.has_fault(ranges, problem) { fault_is_real(rows, draft, ranges, problem) }
   }
 
   if not problems.is_empty() { fail rejection(problems) }
@@ -145,17 +144,17 @@ pub fn load(text: Str) -> Loaded fails Rejected {
   // Up to the limit's test, no step may take longer for a wider range.
   defaulted = draft.default_blocks(ranges.lines)
   bulk_count = draft.span_routes + defaulted.sum(block => block.lines.size())
-  proof count_is_right(lines, draft, ranges, defaulted)
+  proof count_is_right(rows, draft, ranges, defaulted)
   if bulk_count > max_bulk_routes { fail rejection([:too_many_routes]) }
   proof default_fits(draft, ranges, defaulted)
   spec read = draft
   spec gaps = defaulted
   routed = expand(draft.blocks + defaulted, ranges)
-  proof table_is_right(lines, read, gaps, routed)
-  proof order_is_right(lines, read, gaps, routed)
-  prove every at, line in lines { has_clear_bases(line) } by {
-    prove is_in_table(lines, at + 1, routed)
-    bases_are_clear(line)
+  proof table_is_right(rows, read, gaps, routed)
+  proof order_is_right(rows, read, gaps, routed)
+  prove every at, row_text in rows { has_clear_bases(row_text) } by {
+    prove is_in_table(rows, at + 1, routed)
+    bases_are_clear(row_text)
   }
 
   Loaded { table: routed, reservations: draft.reservations }
@@ -255,14 +254,14 @@ fn expand(blocks: [Block], ranges: Ranges) -> Table {
   expanded
 }
 
-fn read_rows(lines: [Str]) -> Draft {
-  claim result.is_reading_of(lines, lines.size)
+fn read_rows(rows: [Str]) -> Draft {
+  claim result.is_reading_of(rows, rows.size)
 
   var draft = Draft {}
-  for index, line in lines {
-    invariant draft.is_reading_of(lines, index)
+  for index, text in rows {
+    invariant draft.is_reading_of(rows, index)
 
-    draft.read_row(index + 1, line)
+    draft.read_row(index + 1, text)
   }
 
   draft

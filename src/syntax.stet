@@ -36,12 +36,12 @@ pub type Mistake =
 
 // What a row says according to README.md, or none if it isn't a valid row. This and the spec
 // functions below share no code with the parser, so that one slip can't change both.
-pub spec fn meaning(row: [u8]) -> Statement? {
+pub spec fn meaning(text: [u8]) -> Statement? {
   opaque
 
-  if row.has('\r') { return none }
-  if row.cut('#').1 is some(comment) and looks_broken(comment) { return none }
-  words = row.cut('#').0.word_list()
+  if text.has('\r') { return none }
+  if text.cut('#').1 is some(comment) and looks_broken(comment) { return none }
+  words = text.cut('#').0.word_list()
   if words.size == 0 { return :blank }
   if words.size == 2 and words[0] == "reserved" {
     if number_meant(words[1]) is some(line) { return :reserved(Range { low: line, high: line }) }

@@ -50,9 +50,9 @@ proof fn word_splits_off(word: [u8], rest: [u8]) {
   claim word.word_list() == [word]
 }
 
-proof fn line_splits_off(line: [u8], rest: [u8]) {
-  require is_plain(line)
-  claim (line + "\n" + rest).line_list() == [line] + rest.line_list()
+proof fn row_splits_off(text: [u8], rest: [u8]) {
+  require is_plain(text)
+  claim (text + "\n" + rest).line_list() == [text] + rest.line_list()
 }
 
 proof fn digits_read_back(number: u32) {
@@ -106,7 +106,7 @@ proof fn rows_split(entries: [Entry]) {
     rows_split(entries[1..])
     row_reads_back(entries[0])
     prove rows_text(entries) == row_text(entries[0]) + "\n" + rows_text(entries[1..])
-    line_splits_off(row_text(entries[0]), rows_text(entries[1..]))
+    row_splits_off(row_text(entries[0]), rows_text(entries[1..]))
   }
 }
 
@@ -121,7 +121,7 @@ proof fn list_reads_back(source: Table) {
   priorities = declaration_text(:priority, source.ranges.priorities)
   entries = source.entries.values()
   rows_split(entries)
-  line_splits_off(lines, cores + "\n" + (priorities + "\n" + rows_text(entries)))
+  row_splits_off(lines, cores + "\n" + (priorities + "\n" + rows_text(entries)))
   prove text_of(source).line_list()
     == [lines, cores, priorities] + entries.map(entry => row_text(entry))
   prove every entry in entries { meaning(row_text(entry)) == some(:route(entry.route)) } by {

@@ -1,43 +1,42 @@
 // What's known of a draft partway through reading a text.
 part of loading
 
-// The draft has what the first `count` lines say, and nothing that isn't in the text.
-spec fn Draft.is_reading_of(self, lines: [Str], count: Int) -> Bool {
-  0 <= count <= lines.size
+// The draft has what the first `count` rows say, and nothing that isn't in the text.
+spec fn Draft.is_reading_of(self, rows: [Str], count: Int) -> Bool {
+  0 <= count <= rows.size
     and (every later in 0..@blocks.size {
       every earlier in 0..later { @blocks[earlier].row < @blocks[later].row }
     })
-    and has_problems(lines, @problems)
-    and (every block in @blocks { block.row <= count and block_in(lines, block.row) == block })
+    and has_problems(rows, @problems)
+    and (every block in @blocks { block.row <= count and block_in(rows, block.row) == block })
     and (every reservation in @reservations {
-      statement_in(lines, reservation.row) == some(:reserved(reservation.lines))
+      statement_in(rows, reservation.row) == some(:reserved(reservation.lines))
     })
     and (if @default is some(first) {
-      first.row <= count and statement_in(lines, first.row) == some(:default(first.settings))
+      first.row <= count and statement_in(rows, first.row) == some(:default(first.settings))
     })
-    and @span_routes == lines[..count].sum(line => span_size(line))
+    and @span_routes == rows[..count].sum(text => span_size(text))
     and (every field, first in @declarations {
       1 <= first.row <= count
-        and meaning(lines[first.row - 1]) == some(:declaration(field, first.range))
+        and meaning(rows[first.row - 1]) == some(:declaration(field, first.range))
     })
-    and (every at in 0..count { @has_read(lines, at + 1) })
+    and (every at in 0..count { @has_read(rows, at + 1) })
 }
 
-spec fn Draft.has_read(self, lines: [Str], number: Int) -> Bool {
-  match statement_in(lines, number) {
+spec fn Draft.has_read(self, rows: [Str], row: Int) -> Bool {
+  match statement_in(rows, row) {
     none => not @problems.is_empty()
     some(:blank) => true
     some(:declaration(field, _)) =>
-      @declarations.get(field) is some(first) and (first.row == number or not @problems.is_empty())
-    some(:route(_) | :span(_, _)) => any block in @blocks { block.row == number }
-    some(:reserved(_)) => any reservation in @reservations { reservation.row == number }
-    some(:default(_)) =>
-      @default is some(first) and (first.row == number or not @problems.is_empty())
+      @declarations.get(field) is some(first) and (first.row == row or not @problems.is_empty())
+    some(:route(_) | :span(_, _)) => any block in @blocks { block.row == row }
+    some(:reserved(_)) => any reservation in @reservations { reservation.row == row }
+    some(:default(_)) => @default is some(first) and (first.row == row or not @problems.is_empty())
   }
 }
 
-spec fn block_in(lines: [Str], row: Int) -> Block? {
-  match statement_in(lines, row) {
+spec fn block_in(rows: [Str], row: Int) -> Block? {
+  match statement_in(rows, row) {
     some(:route(route)) => Block {
       row,
       lines: Range { low: route.line, high: route.line },
@@ -89,11 +88,11 @@ spec fn Draft.has_fault(self, ranges: Ranges, problem: Problem) -> Bool {
   }
 }
 
-proof fn fault_is_real(lines: [Str], draft: Draft, ranges: Ranges, problem: Problem) {
-  require draft.is_reading_of(lines, lines.size),
+proof fn fault_is_real(rows: [Str], draft: Draft, ranges: Ranges, problem: Problem) {
+  require draft.is_reading_of(rows, rows.size),
     draft.has_ranges(ranges),
     draft.has_fault(ranges, problem)
-  claim has_problem(lines, problem)
+  claim has_problem(rows, problem)
 }
 
 spec fn Draft.avoids_reserved(self, block: Block) -> Bool {
@@ -173,25 +172,25 @@ proof fn gap_is_free(draft: Draft, declared: Range, defaulted: [Block], gap: Blo
   prove if gap.lines.has(line) { overlaps.is_free(draft.taken(), line) }
 }
 
-proof fn left_is_free(lines: [Str], draft: Draft, line: u32) {
-  require draft.is_reading_of(lines, lines.size)
-  claim is_left(lines, line) == overlaps.is_free(draft.taken(), line)
+proof fn left_is_free(rows: [Str], draft: Draft, line: u32) {
+  require draft.is_reading_of(rows, rows.size)
+  claim is_left(rows, line) == overlaps.is_free(draft.taken(), line)
 
-  prove is_left(lines, line)
+  prove is_left(rows, line)
     == ((every block in draft.blocks { not block.lines.has(line) })
       and every reservation in draft.reservations { not reservation.lines.has(line) })
 }
 
-proof fn count_is_right(lines: [Str], draft: Draft, ranges: Ranges, defaulted: [Block]) {
-  require draft.is_reading_of(lines, lines.size), draft.leaves(ranges.lines, defaulted)
+proof fn count_is_right(rows: [Str], draft: Draft, ranges: Ranges, defaulted: [Block]) {
+  require draft.is_reading_of(rows, rows.size), draft.leaves(ranges.lines, defaulted)
   claim draft.span_routes + defaulted.sum(block => block.lines.size())
-    == bulk_routes(lines, ranges.lines)
+    == bulk_routes(rows, ranges.lines)
 
   declared = range_list(ranges.lines.low, ranges.lines.high + 1)
   prove every line in declared {
-    is_left(lines, u32(line)) == overlaps.is_free(draft.taken(), line)
+    is_left(rows, u32(line)) == overlaps.is_free(draft.taken(), line)
   } by {
-    left_is_free(lines, draft, u32(line))
+    left_is_free(rows, draft, u32(line))
   }
 }
 
@@ -234,48 +233,46 @@ spec fn is_sorted_with(last: Int, entries: [Entry]) -> Bool {
   every later, entry in entries {
     every earlier in 0..later {
       entries[earlier].origin is :row(above)
-        and entry.origin is :row(number)
-        and precedes(last, above, entries[earlier].route.line, number, entry.route.line)
+        and entry.origin is :row(row)
+        and precedes(last, above, entries[earlier].route.line, row, entry.route.line)
     }
   }
 }
 
-proof fn table_is_right(lines: [Str], draft: Draft, defaulted: [Block], source: Table) {
-  require draft.is_reading_of(lines, lines.size),
+proof fn table_is_right(rows: [Str], draft: Draft, defaulted: [Block], source: Table) {
+  require draft.is_reading_of(rows, rows.size),
     draft.problems.is_empty(),
     draft.has_ranges(source.ranges)
   require every block in draft.blocks { draft.avoids_reserved(block) }
   require draft.reserves_within(source.ranges.lines), draft.defaults_within(source.ranges)
   require draft.leaves(source.ranges.lines, defaulted),
     is_expansion(draft.blocks + defaulted, source)
-  claim is_table_of(lines, source)
+  claim is_table_of(rows, source)
 
-  prove every line: u32 {
-    is_left(lines, line) == overlaps.is_free(draft.taken(), line)
-  } by {
-    left_is_free(lines, draft, line)
+  prove every line: u32 { is_left(rows, line) == overlaps.is_free(draft.taken(), line) } by {
+    left_is_free(rows, draft, line)
   }
 
   prove every block in draft.blocks { has_block(source, block, block.lines.high + 1) }
 
-  prove every number in 1..=lines.size { is_in_table(lines, number, source) } by {
-    prove draft.has_read(lines, number)
-    cases statement_in(lines, number) else :blank
+  prove every row in 1..=rows.size { is_in_table(rows, row, source) } by {
+    prove draft.has_read(rows, row)
+    cases statement_in(rows, row) else :blank
   }
 }
 
-proof fn order_is_right(lines: [Str], draft: Draft, defaulted: [Block], source: Table) {
-  require draft.is_reading_of(lines, lines.size), draft.problems.is_empty()
+proof fn order_is_right(rows: [Str], draft: Draft, defaulted: [Block], source: Table) {
+  require draft.is_reading_of(rows, rows.size), draft.problems.is_empty()
   require draft.leaves(source.ranges.lines, defaulted),
     is_expansion(draft.blocks + defaulted, source)
-  claim is_in_order(lines, source.entries.values())
+  claim is_in_order(rows, source.entries.values())
 
   last = draft.default?.row else 0
-  prove every block in draft.blocks { block.row != last and not is_default(lines, block.row) }
+  prove every block in draft.blocks { block.row != last and not is_default(rows, block.row) }
   prove are_in_order(last, draft.blocks + defaulted)
 }
 
-proof fn bases_are_clear(line: [u8]) {
-  require meaning(line) is not none
-  claim has_clear_bases(line)
+proof fn bases_are_clear(text: [u8]) {
+  require meaning(text) is not none
+  claim has_clear_bases(text)
 }
