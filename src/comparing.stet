@@ -16,8 +16,8 @@ pub fn Mismatch.entry(self) -> Entry? {
   }
 }
 
-spec fn is_listed(source: Table, answer: Route?) -> Bool {
-  answer is some(route) and source.entries.get(route.line) is some(entry) and entry.route == route
+spec fn is_listed(table: Table, answer: Route?) -> Bool {
+  answer is some(route) and table.entries.get(route.line) is some(entry) and entry.route == route
 }
 
 spec fn times_decoded(answers: [Route?], route: Route) -> Int {
@@ -29,23 +29,23 @@ pub spec fn names(mismatches: [Mismatch], entry: Entry) -> Bool {
 }
 
 // The decoder returned each of the table's routes once, and nothing else.
-pub spec fn is_exact(source: Table, answers: [Route?]) -> Bool {
-  (every answer in answers { is_listed(source, answer) })
-    and (every _, entry in source.entries { times_decoded(answers, entry.route) == 1 })
+pub spec fn is_exact(table: Table, answers: [Route?]) -> Bool {
+  (every answer in answers { is_listed(table, answer) })
+    and (every _, entry in table.entries { times_decoded(answers, entry.route) == 1 })
 }
 
 // The mismatch really happened, and any entry that it names is the table's.
-spec fn has_happened(source: Table, answers: [Route?], mismatch: Mismatch) -> Bool {
+spec fn has_happened(table: Table, answers: [Route?], mismatch: Mismatch) -> Bool {
   match mismatch {
     :changed(entry, decoded) => answers.has(some(decoded))
-      and source.entries.get(decoded.line) == entry
+      and table.entries.get(decoded.line) == entry
       and decoded != entry.route
     :repeated(entry, decoded) => answers.has(some(decoded))
-      and source.entries.get(decoded.line) == entry
+      and table.entries.get(decoded.line) == entry
       and answers_for_line(answers, decoded.line) > 1
-    :missing(entry) => source.entries.get(entry.route.line) == entry
+    :missing(entry) => table.entries.get(entry.route.line) == entry
       and answers_for_line(answers, entry.route.line) == 0
-    :unlisted(decoded) => answers.has(some(decoded)) and not source.entries.has(decoded.line)
+    :unlisted(decoded) => answers.has(some(decoded)) and not table.entries.has(decoded.line)
     :invalid(position) => 1 <= position <= answers.size and answers[position - 1] is none
   }
 }
@@ -56,48 +56,48 @@ spec fn answers_for_line(answers: [Route?], line: u32) -> Int {
 
 // The answer at this position is one of the table's routes, or else it's among the mismatches.
 spec fn is_accounted_for(
-  source: Table,
+  table: Table,
   position: Int,
   answer: Route?,
   mismatches: [Mismatch],
 ) -> Bool {
   route = answer
     else return any mismatch in mismatches { mismatch is :invalid(at) and at == position }
-  entry = source.entries.get(route.line) else return mismatches.has(:unlisted(route))
+  entry = table.entries.get(route.line) else return mismatches.has(:unlisted(route))
   entry.route == route
     or mismatches.has(:changed(entry, route))
     or mismatches.has(:repeated(entry, route))
 }
 
 // The mismatches have every entry and every answer that's wrong, and nothing that didn't happen.
-pub spec fn is_full_report(source: Table, answers: [Route?], mismatches: [Mismatch]) -> Bool {
-  (every _, entry in source.entries {
+pub spec fn is_full_report(table: Table, answers: [Route?], mismatches: [Mismatch]) -> Bool {
+  (every _, entry in table.entries {
     times_decoded(answers, entry.route) == 1 or names(mismatches, entry)
   })
-    and (every index, answer in answers { is_accounted_for(source, index + 1, answer, mismatches) })
-    and (every mismatch in mismatches { has_happened(source, answers, mismatch) })
+    and (every index, answer in answers { is_accounted_for(table, index + 1, answer, mismatches) })
+    and (every mismatch in mismatches { has_happened(table, answers, mismatch) })
 }
 
 // An answer of none stands for a route that wasn't valid.
-pub fn compare(source: Table, answers: [Route?]) -> List<Mismatch> {
-  claim result.is_empty() == is_exact(source, answers)
+pub fn compare(table: Table, answers: [Route?]) -> List<Mismatch> {
+  claim result.is_empty() == is_exact(table, answers)
 
   // An entry that didn't come back exactly once is named.
-  claim every _, entry in source.entries {
+  claim every _, entry in table.entries {
     if times_decoded(answers, entry.route) != 1 { names(result, entry) }
   }
 
-  claim is_full_report(source, answers, result)
+  claim is_full_report(table, answers, result)
 
   var mismatches = List<Mismatch>(), seen = Set<u32>()
   for index, answer in answers {
-    invariant every mismatch in mismatches { has_happened(source, answers, mismatch) }
-    invariant every at in 0..index { is_accounted_for(source, at + 1, answers[at], mismatches) }
-    invariant every line, _ in source.entries {
+    invariant every mismatch in mismatches { has_happened(table, answers, mismatch) }
+    invariant every at in 0..index { is_accounted_for(table, at + 1, answers[at], mismatches) }
+    invariant every line, _ in table.entries {
       seen.has(line) == (answers_for_line(answers[..index], line) > 0)
     }
 
-    invariant every line, entry in source.entries {
+    invariant every line, entry in table.entries {
       if seen.has(line) {
         times_decoded(answers[..index], entry.route) == 1 or names(mismatches, entry)
       } else {
@@ -106,9 +106,9 @@ pub fn compare(source: Table, answers: [Route?]) -> List<Mismatch> {
     }
 
     invariant if mismatches.is_empty() {
-      every earlier in answers[..index] { is_listed(source, earlier) }
+      every earlier in answers[..index] { is_listed(table, earlier) }
     } else {
-      not is_exact(source, answers)
+      not is_exact(table, answers)
     }
 
     decoded = answer else {
@@ -116,7 +116,7 @@ pub fn compare(source: Table, answers: [Route?]) -> List<Mismatch> {
       continue
     }
 
-    entry = source.entries.get(decoded.line) else {
+    entry = table.entries.get(decoded.line) else {
       mismatches.push(:unlisted(decoded))
       continue
     }
@@ -130,19 +130,19 @@ pub fn compare(source: Table, answers: [Route?]) -> List<Mismatch> {
     seen.add(decoded.line)
   }
 
-  for line, entry in source.entries {
-    invariant every mismatch in mismatches { has_happened(source, answers, mismatch) }
-    invariant every at, answer in answers { is_accounted_for(source, at + 1, answer, mismatches) }
-    invariant every key, other in source.entries {
+  for line, entry in table.entries {
+    invariant every mismatch in mismatches { has_happened(table, answers, mismatch) }
+    invariant every at, answer in answers { is_accounted_for(table, at + 1, answer, mismatches) }
+    invariant every key, other in table.entries {
       if seen.has(key) or not _rest.has(key) {
         times_decoded(answers, other.route) == 1 or names(mismatches, other)
       }
     }
 
     invariant if mismatches.is_empty() {
-      every answer in answers { is_listed(source, answer) }
+      every answer in answers { is_listed(table, answer) }
     } else {
-      not is_exact(source, answers)
+      not is_exact(table, answers)
     }
 
     if not seen.has(line) { mismatches.push(:missing(entry)) }

@@ -15,58 +15,58 @@ spec fn line_at(blob: [u8], index: Int) -> Int? {
 
 pub proof fn reserved_line_has_no_route(
   rows: [Str],
-  written: Table,
+  table: Table,
   given: [Route],
-  source: Table,
+  overridden: Table,
   blob: [u8],
   line: u32,
 ) {
-  require is_table_of(rows, written),
+  require is_table_of(rows, table),
     avoid_reserved(rows, given),
-    is_overridden(written, given, source),
-    is_blob_of(source, blob)
+    is_overridden(table, given, overridden),
+    is_blob_of(overridden, blob)
   require any row in 1..=rows.size { reserves(rows, row, line) }
   claim every index: Int { line_at(blob, index) != Int(line) }
 }
 
 pub proof fn default_leaves_no_line_out(
   rows: [Str],
-  written: Table,
+  table: Table,
   given: [Route],
-  source: Table,
+  overridden: Table,
   blob: [u8],
   line: u32,
 ) {
-  require is_table_of(rows, written),
+  require is_table_of(rows, table),
     avoid_reserved(rows, given),
-    is_overridden(written, given, source),
-    is_blob_of(source, blob)
+    is_overridden(table, given, overridden),
+    is_blob_of(overridden, blob)
   require any row in 1..=rows.size { is_default(rows, row) }
-  require source.ranges.lines.has(line),
+  require overridden.ranges.lines.has(line),
     every row in 1..=rows.size { not reserves(rows, row, line) }
   claim any index: Int { line_at(blob, index) == Int(line) }
 
-  prove source.entries.has(line)
-  prove every index, entry in source.entries.values() {
+  prove overridden.entries.has(line)
+  prove every index, entry in overridden.entries.values() {
     line_at(blob, index) == Int(entry.route.line)
   }
 }
 
-pub proof fn no_line_has_two_routes(source: Table, blob: [u8], one: Int, other: Int) {
-  require is_blob_of(source, blob), one != other
+pub proof fn no_line_has_two_routes(table: Table, blob: [u8], one: Int, other: Int) {
+  require is_blob_of(table, blob), one != other
   claim line_at(blob, one) is none or line_at(blob, one) != line_at(blob, other)
 }
 
 // A route whose line no --route names is at the same position as it is with no --route.
 pub proof fn other_routes_stay(
-  written: Table,
+  table: Table,
   given: [Route],
-  source: Table,
+  overridden: Table,
   blob: [u8],
   index: Int,
 ) {
-  require is_overridden(written, given, source), is_blob_of(source, blob)
-  require 0 <= index < written.entries.size
-  require every route in given { route.line != written.entries.values()[index].route.line }
-  claim has_route_at(blob, route_start(blob, index), written.entries.values()[index].route)
+  require is_overridden(table, given, overridden), is_blob_of(overridden, blob)
+  require 0 <= index < table.entries.size
+  require every route in given { route.line != table.entries.values()[index].route.line }
+  claim has_route_at(blob, route_start(blob, index), table.entries.values()[index].route)
 }

@@ -6,19 +6,19 @@ import ./samples { AnyTable, board_ranges, route, table_of }
 
 test "one decoder recovers any tables, one after another" (first: AnyTable, second: AnyTable) {
   var decoder = Decoder.new()
-  for source in [first.build(), second.build()] {
-    expect decoder.decode(pack(source), source.ranges) == source.routes().map(one => some(one))
+  for table in [first.build(), second.build()] {
+    expect decoder.decode(pack(table), table.ranges) == table.routes().map(one => some(one))
   }
 }
 
 test "a route outside the ranges is stopped as it comes back, and the next still arrives" {
   wide = Range { low: 0, high: 1000 }
   stray = each(route(31, 0, 1), route(256, 0, 1), route(32, 3, 1), route(32, 0, 0), route(32, 0, 8))
-  source = table_of([stray, route(40, 0, 1)], Ranges { lines: wide, cores: wide, priorities: wide })
+  table = table_of([stray, route(40, 0, 1)], Ranges { lines: wide, cores: wide, priorities: wide })
 
   sim.allow_panics(1)
   var decoder = Decoder.new()
-  expect decoder.decode(pack(source), board_ranges) == [none, some(route(40, 0, 1))]
+  expect decoder.decode(pack(table), board_ranges) == [none, some(route(40, 0, 1))]
 }
 
 test "a count of more routes than the blob has bits isn't believed" {

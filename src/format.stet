@@ -5,23 +5,23 @@ import ./routes { Route, Trigger }
 import ./routing { Table }
 
 // A reader that follows FORMAT.md finds the table's routes in the blob, and nothing else.
-pub spec fn is_blob_of(source: Table, blob: [u8]) -> Bool {
-  if not has_header_of(source, blob) { return false }
-  end = route_start(blob, source.entries.size)
-  (every index, entry in source.entries.values() {
+pub spec fn is_blob_of(table: Table, blob: [u8]) -> Bool {
+  if not has_header_of(table, blob) { return false }
+  end = route_start(blob, table.entries.size)
+  (every index, entry in table.entries.values() {
     has_route_at(blob, route_start(blob, index), entry.route)
   })
     and blob.size == end.ceil_div(8)
     and number_at(blob, end, 8 * blob.size - end) == 0
 }
 
-pub spec fn has_header_of(source: Table, blob: [u8]) -> Bool {
+pub spec fn has_header_of(table: Table, blob: [u8]) -> Bool {
   blob.size >= 15
     and blob[..4] == "IRT1"
-    and is_fewest_bits(blob[4], source.ranges.lines.high)
-    and is_fewest_bits(blob[5], source.ranges.cores.high)
-    and is_fewest_bits(blob[6], source.ranges.priorities.high)
-    and little_endian(blob[7..15]) == source.entries.size
+    and is_fewest_bits(blob[4], table.ranges.lines.high)
+    and is_fewest_bits(blob[5], table.ranges.cores.high)
+    and is_fewest_bits(blob[6], table.ranges.priorities.high)
+    and little_endian(blob[7..15]) == table.entries.size
 }
 
 pub spec fn is_fewest_bits(width: Int, top: Int) -> Bool {

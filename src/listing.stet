@@ -7,28 +7,28 @@ import ./routing { Origin, Entry, Table }
 import ./syntax { looks_broken, meaning, number_meant, range_meant, trigger_meant }
 
 // Read as a table, the text is the three declarations, and then every route in the blob's order.
-pub spec fn is_list_of(text: [u8], source: Table) -> Bool {
+pub spec fn is_list_of(text: [u8], table: Table) -> Bool {
   rows = text.line_list()
-  rows.size == 3 + source.entries.size
-    and meaning(rows[0]) == some(:declaration(:line, source.ranges.lines))
-    and meaning(rows[1]) == some(:declaration(:core, source.ranges.cores))
-    and meaning(rows[2]) == some(:declaration(:priority, source.ranges.priorities))
-    and every index, entry in source.entries.values() {
+  rows.size == 3 + table.entries.size
+    and meaning(rows[0]) == some(:declaration(:line, table.ranges.lines))
+    and meaning(rows[1]) == some(:declaration(:core, table.ranges.cores))
+    and meaning(rows[2]) == some(:declaration(:priority, table.ranges.priorities))
+    and every index, entry in table.entries.values() {
       meaning(rows[3 + index]) == some(:route(entry.route))
     }
 }
 
-pub fn print(source: Table) fails io.Error {
-  claim if succeeds { io.printed() is some(text) and is_list_of(text, source) }
+pub fn print(table: Table) fails io.Error {
+  claim if succeeds { io.printed() is some(text) and is_list_of(text, table) }
 
-  entries = source.entries.values()
+  entries = table.entries.values()
   io.with_stdout(add => {
-    add(declarations(source.ranges))
+    add(declarations(table.ranges))
     for entry in entries { add(listed(entry)) }
   })
 
-  prove io.printed() == text_of(source)
-  proof list_reads_back(source)
+  prove io.printed() == text_of(table)
+  proof list_reads_back(table)
 }
 
 fn declarations(ranges: Ranges) -> Text {

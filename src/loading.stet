@@ -149,15 +149,15 @@ pub fn load(text: Str) -> Loaded fails Rejected {
   proof default_fits(draft, ranges, defaulted)
   spec read = draft
   spec gaps = defaulted
-  routed = expand(draft.blocks + defaulted, ranges)
-  proof table_is_right(rows, read, gaps, routed)
-  proof order_is_right(rows, read, gaps, routed)
+  table = expand(draft.blocks + defaulted, ranges)
+  proof table_is_right(rows, read, gaps, table)
+  proof order_is_right(rows, read, gaps, table)
   prove every at, row_text in rows { has_clear_bases(row_text) } by {
-    prove is_in_table(rows, at + 1, routed)
+    prove is_in_table(rows, at + 1, table)
     bases_are_clear(row_text)
   }
 
-  Loaded { table: routed, reservations: draft.reservations }
+  Loaded { table, reservations: draft.reservations }
 }
 
 // Each bad block has one problem, which is the first that applies.
@@ -228,30 +228,28 @@ fn expand(blocks: [Block], ranges: Ranges) -> Table {
   proved require fit_together(blocks, ranges)
   claim result.ranges == ranges and is_expansion(blocks, result)
 
-  var expanded = Table.new(ranges)
+  var table = Table.new(ranges)
   for index, block in blocks {
-    invariant expanded.ranges == ranges and is_expansion(blocks[..index], expanded)
+    invariant table.ranges == ranges and is_expansion(blocks[..index], table)
 
     for line in block.lines.low..=block.lines.high {
-      invariant expanded.ranges == ranges
-      invariant every done in blocks[..index] { has_block(expanded, done, done.lines.high + 1) }
-      invariant has_block(expanded, block, line)
-      invariant every _, entry in expanded.entries {
+      invariant table.ranges == ranges
+      invariant every done in blocks[..index] { has_block(table, done, done.lines.high + 1) }
+      invariant has_block(table, block, line)
+      invariant every _, entry in table.entries {
         (any done in blocks[..index] { done.gives(entry) })
           or (block.gives(entry) and entry.route.line < line)
       }
 
       invariant every last: Int {
-        if are_in_order(last, blocks[..index + 1]) {
-          is_sorted_with(last, expanded.entries.values())
-        }
+        if are_in_order(last, blocks[..index + 1]) { is_sorted_with(last, table.entries.values()) }
       }
 
-      expanded.put(block.entry_for(line))
+      table.put(block.entry_for(line))
     }
   }
 
-  expanded
+  table
 }
 
 fn read_rows(rows: [Str]) -> Draft {

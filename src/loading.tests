@@ -11,14 +11,14 @@ import ./samples { declarations, route }
 test "rows are numbered as an editor numbers the file's lines" {
   ending = each("\n", "\r\n")
   text = "\u{feff}{declarations}\n# UART\n40 1 5 level-high\n33 0 1 level-low".replace("\n", ending)
-  loaded = load(text).table
-  expect loaded.ranges == Ranges {
+  table = load(text).table
+  expect table.ranges == Ranges {
     lines: Range { low: 32, high: 255 },
     cores: Range { low: 0, high: 3 },
     priorities: Range { low: 1, high: 7 },
   }
 
-  expect loaded.entries.values() == [
+  expect table.entries.values() == [
     Entry { origin: :row(6), route: route(40, 1, 5) },
     Entry { origin: :row(7), route: route(33, 0, 1, :level_low) },
   ]

@@ -47,15 +47,15 @@ claim never uses files except [files.read, save_blob]
 data Mismatched { mismatches: List<Mismatch>, firmware: Decoder }
 data Uncompared { undecoded: Undecoded, firmware: Decoder }
 
-fn verify(source: Table, blob: [u8]) fails Uncompared | Mismatched {
+fn verify(table: Table, blob: [u8]) fails Uncompared | Mismatched {
   claim succeeds
     == any Decoder.decode(_, fed, ranges) returned answers {
-      fed == blob and ranges == source.ranges and is_exact(source, answers)
+      fed == blob and ranges == table.ranges and is_exact(table, answers)
     }
 
   claim if fails Mismatched { mismatches, .. } {
     any Decoder.decode(_, fed, _) returned answers {
-      fed == blob and is_full_report(source, answers, mismatches)
+      fed == blob and is_full_report(table, answers, mismatches)
     }
   }
 
@@ -63,11 +63,11 @@ fn verify(source: Table, blob: [u8]) fails Uncompared | Mismatched {
   claim if succeeds { Firmware.close returned _ }
 
   var firmware = Decoder.new()
-  answers = firmware.decode(blob, source.ranges) catch undecoded {
+  answers = firmware.decode(blob, table.ranges) catch undecoded {
     fail Uncompared { undecoded, firmware }
   }
 
-  mismatches = comparing.compare(source, answers)
+  mismatches = comparing.compare(table, answers)
   if not mismatches.is_empty() { fail Mismatched { mismatches, firmware } }
   firmware.close()
 }
@@ -100,13 +100,13 @@ fn read_table(file: Path, given: [Route]) -> Table {
   overriding.apply(loaded, given)
 }
 
-fn print_summary(source: Table, blob: [u8]) {
-  routes = source.entries.size.with_noun("route", "routes")
+fn print_summary(table: Table, blob: [u8]) {
+  routes = table.entries.size.with_noun("route", "routes")
   Log.line(system.unquoted_line("ok: {routes} packed into {blob.size} bytes and decoded exactly"))
 }
 
-spec fn was_read(source: Table) -> Bool {
-  last read_table returned accepted and identical(accepted, source)
+spec fn was_read(table: Table) -> Bool {
+  last read_table returned answer and identical(answer, table)
 }
 
 spec fn was_verified_and_saved(out: Path?) -> Bool {
@@ -162,12 +162,12 @@ fn run(options: Options) {
 
   given = overriding.read_routes(options.routes)
   destination = output.check(options.out?.path(), options.table_file.path(), options.list)
-  source = read_table(options.table_file.path(), given)
-  blob = packing.pack(source)
-  verify(source, blob)
+  table = read_table(options.table_file.path(), given)
+  blob = packing.pack(table)
+  verify(table, blob)
   if destination.path is some(path) { save_blob(path, blob) }
-  if options.list { listing.print(source) }
-  if not destination.is_standard_error { print_summary(source, blob) }
+  if options.list { listing.print(table) }
+  if not destination.is_standard_error { print_summary(table, blob) }
 }
 
 fn refuse_argument(message: Str) -> u8 {
@@ -219,8 +219,8 @@ fn main() -> u8 {
   }
 
   // So an entry that didn't come back exactly once is printed, with its row's number or `--route`.
-  claim after verify(source, _) failed Mismatched(found) {
-    every _, entry in source.entries {
+  claim after verify(table, _) failed Mismatched(found) {
+    every _, entry in table.entries {
       if names(found.mismatches, entry) {
         any complain(_, message) returned _ { messages.names_origin(message, entry.origin) }
       }

@@ -34,11 +34,11 @@ test "a missing file or argument exits with 2" with scenarios {
 
 test "a route that's out of range fails the check, and its row is named" {
   // The blob has core 3, which fits in the field but which the board doesn't have.
-  source = loading.load(board_text).table
+  table = loading.load(board_text).table
   blob = packing.pack(loading.load(board_text.replace("0-2", "0-3").replace("33 1", "33 3")).table)
 
   sim.allow_panics(1)
-  verify(source, blob) catch Mismatched(found) {
+  verify(table, blob) catch Mismatched(found) {
     expect found.mismatches.map(messages.describe_mismatch) == [
       "the decoder's route 2 is outside the declared ranges, or the decoder panicked on it",
       "row 5: wrote `33 1 3 edge-rising`, but the decoder returned no valid route for that line",
@@ -50,11 +50,11 @@ test "a route that's out of range fails the check, and its row is named" {
 }
 
 test "a blob with any one bit flipped fails the check" {
-  source = loading.load(board_text).table
-  var blob = packing.pack(source)
+  table = loading.load(board_text).table
+  var blob = packing.pack(table)
   bit = each(0..8 * 21)
   blob[bit / 8] ^= u8(1) << (bit % 8)
 
   sim.allow_panics(3)  // The guard may stop any of the routes.
-  expect verify(source, blob) fails _
+  expect verify(table, blob) fails _
 }

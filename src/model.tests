@@ -134,18 +134,18 @@ pub fn without_bad_rows(all: [AnyRow]) -> List<AnyRow> {
 }
 
 pub fn model_entries(rows: [AnyRow]) -> List<Entry> {
-  var routed = List<(Int, u32)>()
+  var listed = List<(Int, u32)>()
   for index, row in rows {
-    for line in row.listed() { routed.push((index, line)) }
+    for line in row.listed() { listed.push((index, line)) }
   }
 
   if rows.find_where(row => row is :defaults(_, _)) is some(index) {
     for line in model_declared(rows, :line) {
-      if not rows.any(row => row.numbers(:line).has(line)) { routed.push((index, line)) }
+      if not rows.any(row => row.numbers(:line).has(line)) { listed.push((index, line)) }
     }
   }
 
-  routed.map(((index, line)) => Entry {
+  listed.map(((index, line)) => Entry {
     origin: :row(index + 1),
     route: route(
       line,

@@ -51,19 +51,19 @@ pub fn read_routes(values: [Text]) -> List<Route> fails Unusable {
   routes
 }
 
-// `source` has these routes, and the written table's for every other line. The written lines keep
-// their places, and the new ones follow in order.
-pub spec fn is_overridden(written: Table, routes: [Route], source: Table) -> Bool {
+// `overridden` has these routes, and the table's for every other line. The table's lines keep their
+// places, and the new ones follow in order.
+pub spec fn is_overridden(table: Table, routes: [Route], overridden: Table) -> Bool {
   lines = routes.map(route => route.line)
-  source.ranges == written.ranges
+  overridden.ranges == table.ranges
     and (every route in routes {
-      source.entries.get(route.line) == Entry { origin: :command_line, route }
+      overridden.entries.get(route.line) == Entry { origin: :command_line, route }
     })
     and (every line: u32 {
-      lines.has(line) or source.entries.get(line) == written.entries.get(line)
+      lines.has(line) or overridden.entries.get(line) == table.entries.get(line)
     })
-    and source.entries.keys()
-      == written.entries.keys() + lines.filter(line => not written.entries.has(line))
+    and overridden.entries.keys()
+      == table.entries.keys() + lines.filter(line => not table.entries.has(line))
 }
 
 spec fn is_usable(ranges: Ranges, reservations: [Reservation], route: Route) -> Bool {
@@ -78,20 +78,21 @@ pub fn apply(take loaded: Loaded, routes: [Route]) -> Table fails Unusable {
   claim succeeds
     == every route in routes { is_usable(loaded.table.ranges, loaded.reservations, route) }
 
-  spec written = loaded.table
-  Loaded { table: routed, reservations } = take loaded
+  // The table is moved, and not copied, so the invariants need a name for what it was.
+  spec table = loaded.table
+  var overridden = take loaded.table
+  reservations = loaded.reservations
   reserved = overlaps.with_others(
     routes.map(route => Range.single(route.line)),
     reservations.map(reservation => reservation.lines),
   )
 
-  var source = routed
   for index, route in routes {
-    invariant is_overridden(written, routes[..index], source)
-    invariant every done in routes[..index] { is_usable(written.ranges, reservations, done) }
+    invariant is_overridden(table, routes[..index], overridden)
+    invariant every done in routes[..index] { is_usable(table.ranges, reservations, done) }
 
     lines = Range.single(route.line)
-    if refusals.of_routes(lines, route.settings(), source.ranges) is some(refusal) {
+    if refusals.of_routes(lines, route.settings(), overridden.ranges) is some(refusal) {
       fail Unusable.refused(route, refusal)
     }
 
@@ -99,8 +100,8 @@ pub fn apply(take loaded: Loaded, routes: [Route]) -> Table fails Unusable {
       fail Unusable.refused(route, :reserved(route.line, reservations[overlap.first].row))
     }
 
-    source.put(Entry { origin: :command_line, route })
+    overridden.put(Entry { origin: :command_line, route })
   }
 
-  source
+  overridden
 }

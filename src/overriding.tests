@@ -37,7 +37,7 @@ test "each --route is refused as the model says, or takes the model's place" (
   for (line, core, priority, trigger) in tried {
     if given.any(earlier => earlier.line == line) { continue }
     next = Route { line, core, priority, trigger }
-    routed = apply(loaded, given + [next]) catch unusable {
+    overridden = apply(loaded, given + [next]) catch unusable {
       fault = model_route_fault(rows, next) else panic("a good route was refused")
       expect messages.describe_unusable(unusable) == "--route `{next.spelled()}`: {fault}"
       continue
@@ -45,6 +45,6 @@ test "each --route is refused as the model says, or takes the model's place" (
 
     expect model_route_fault(rows, next) is none
     given.push(next)
-    expect routed.entries.values() == model_overridden(rows, given)
+    expect overridden.entries.values() == model_overridden(rows, given)
   }
 }

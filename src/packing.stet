@@ -49,20 +49,20 @@ fn width_of(range: Range) -> Width {
   range.high.bit_width()
 }
 
-pub fn pack(source: Table) -> List<u8> {
-  claim format.is_blob_of(source, result)
+pub fn pack(table: Table) -> List<u8> {
+  claim format.is_blob_of(table, result)
 
-  line_width = width_of(source.ranges.lines)
-  core_width = width_of(source.ranges.cores)
-  priority_width = width_of(source.ranges.priorities)
+  line_width = width_of(table.ranges.lines)
+  core_width = width_of(table.ranges.cores)
+  priority_width = width_of(table.ranges.priorities)
 
   var header = concat([magic, [u8(line_width), u8(core_width), u8(priority_width)]])
-  header.put_le64(u64(source.entries.size))
+  header.put_le64(u64(table.entries.size))
 
   spec header_bytes = header
   spec widths = Widths { line: line_width, core: core_width, priority: priority_width }
   var writer = BitWriter { bytes: header }
-  routes = source.routes()
+  routes = table.routes()
   for index, route in routes {
     invariant writer.bytes.starts_with(header_bytes)
     invariant writer.bits() == bits_in(header_bytes) + table_bits(widths, routes[..index])
@@ -74,6 +74,6 @@ pub fn pack(source: Table) -> List<u8> {
   }
 
   blob = writer.finish()
-  proof table_reads_back(source, blob, header_bytes, widths, routes)
+  proof table_reads_back(table, blob, header_bytes, widths, routes)
   blob
 }

@@ -19,14 +19,14 @@ test "a field that can only be 0 takes no bits" {
 }
 
 // The model follows FORMAT.md a bit at a time.
-fn model_pack(source: Table) -> List<u8> {
-  lines = model_width(source.ranges.lines.high)
-  cores = model_width(source.ranges.cores.high)
-  priorities = model_width(source.ranges.priorities.high)
+fn model_pack(table: Table) -> List<u8> {
+  lines = model_width(table.ranges.lines.high)
+  cores = model_width(table.ranges.cores.high)
+  priorities = model_width(table.ranges.priorities.high)
 
   var fields: List<(Int, Int)> = [(0x49, 8), (0x52, 8), (0x54, 8), (0x31, 8)]
-  fields.extend([(lines, 8), (cores, 8), (priorities, 8), (source.entries.size, 64)])
-  for _, entry in source.entries {
+  fields.extend([(lines, 8), (cores, 8), (priorities, 8), (table.entries.size, 64)])
+  for _, entry in table.entries {
     fields.push((Int(entry.route.line), lines))
     fields.push((Int(entry.route.core), cores))
     fields.push((Int(entry.route.priority), priorities))
@@ -53,6 +53,6 @@ table model_code(trigger: Trigger) -> Int {
 }
 
 test "any table is packed as the model packs it" (drawn: AnyTable) {
-  source = drawn.build()
-  expect pack(source) == model_pack(source)
+  table = drawn.build()
+  expect pack(table) == model_pack(table)
 }

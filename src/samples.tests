@@ -29,12 +29,12 @@ pub fn route(line: u32, core: u32, priority: u32, trigger: Trigger = :level_high
 
 // Numbers the rows from 1. The routes have to be in range, and for different lines.
 pub fn table_of(routes: [Route], ranges: Ranges = board_ranges) -> Table {
-  var built = Table.new(ranges)
+  var table = Table.new(ranges)
   for index, each_route in routes {
-    built.put(Entry { origin: :row(index + 1), route: each_route })
+    table.put(Entry { origin: :row(index + 1), route: each_route })
   }
 
-  built
+  table
 }
 
 // The top of each range has any width from 0 to 32 bits, and each number is reduced to fit.
@@ -43,16 +43,16 @@ pub type Shift = Int where 0 <= it <= 32
 
 pub fn AnyTable.build(self) -> Table {
   ranges = Ranges { lines: @range(0), cores: @range(1), priorities: @range(2) }
-  var built = Table.new(ranges)
+  var table = Table.new(ranges)
   for index, drawn in @routes {
     line = reduce(drawn.line, ranges.lines)
     core = reduce(drawn.core, ranges.cores)
     priority = reduce(drawn.priority, ranges.priorities)
-    if built.entries.has(line) { continue }
-    built.put(Entry { origin: :row(index + 1), route: route(line, core, priority, drawn.trigger) })
+    if table.entries.has(line) { continue }
+    table.put(Entry { origin: :row(index + 1), route: route(line, core, priority, drawn.trigger) })
   }
 
-  built
+  table
 }
 
 // Generated numbers tend to be small, so their bits are flipped to reach the wide ranges.

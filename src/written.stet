@@ -6,10 +6,10 @@ import ./routing { Entry, Table }
 import ./syntax { Statement, meaning }
 
 // The table has the routes and ranges that are written in these rows, and no others.
-pub spec fn is_table_of(rows: [Str], source: Table) -> Bool {
-  (every row in 1..=rows.size { is_in_table(rows, row, source) })
-    and (every _, entry in source.entries { is_written(rows, entry) or is_defaulted(rows, entry) })
-    and (every field: Field { is_declared(rows, field, source.ranges.range(field)) })
+pub spec fn is_table_of(rows: [Str], table: Table) -> Bool {
+  (every row in 1..=rows.size { is_in_table(rows, row, table) })
+    and (every _, entry in table.entries { is_written(rows, entry) or is_defaulted(rows, entry) })
+    and (every field: Field { is_declared(rows, field, table.ranges.range(field)) })
 }
 
 // No word of the row, whatever kind it is, starts in hexadecimal and goes on after a dash in what
@@ -22,30 +22,30 @@ pub spec fn has_clear_bases(text: [u8]) -> Bool {
   }
 }
 
-pub spec fn is_in_table(rows: [Str], row: Int, source: Table) -> Bool {
+pub spec fn is_in_table(rows: [Str], row: Int, table: Table) -> Bool {
   match statement_in(rows, row) {
     none => false
     some(:blank) => true
-    some(:declaration(field, range)) => source.ranges.range(field) == range
-    some(:route(route)) => has_route(source, row, route)
+    some(:declaration(field, range)) => table.ranges.range(field) == range
+    some(:route(route)) => has_route(table, row, route)
     some(:span(range, settings)) => every at: u32 {
-      if range.has(at) { has_route(source, row, settings.route(at)) }
+      if range.has(at) { has_route(table, row, settings.route(at)) }
     }
-    some(:reserved(range)) => source.ranges.lines.has(range.low)
-      and source.ranges.lines.has(range.high)
-      and every at, _ in source.entries { not range.has(at) }
-    some(:default(settings)) => source.ranges.cores.has(settings.core)
-      and source.ranges.priorities.has(settings.priority)
+    some(:reserved(range)) => table.ranges.lines.has(range.low)
+      and table.ranges.lines.has(range.high)
+      and every at, _ in table.entries { not range.has(at) }
+    some(:default(settings)) => table.ranges.cores.has(settings.core)
+      and table.ranges.priorities.has(settings.priority)
       and every at: u32 {
-        if source.ranges.lines.has(at) and is_left(rows, at) {
-          has_route(source, row, settings.route(at))
+        if table.ranges.lines.has(at) and is_left(rows, at) {
+          has_route(table, row, settings.route(at))
         }
       }
   }
 }
 
-pub spec fn has_route(source: Table, row: Int, route: Route) -> Bool {
-  source.entries.get(route.line) is some(entry)
+pub spec fn has_route(table: Table, row: Int, route: Route) -> Bool {
+  table.entries.get(route.line) is some(entry)
     and entry.origin == :row(row)
     and entry.route == route
 }

@@ -27,11 +27,11 @@ spec fn row_text(entry: Entry) -> [u8] { route_text(entry) + "#" + comment_text(
 
 spec fn rows_text(entries: [Entry]) -> [u8] { entries.flat_map(entry => row_text(entry) + "\n") }
 
-spec fn text_of(source: Table) -> [u8] {
-  declaration_text(:line, source.ranges.lines) + "\n" + (
-    declaration_text(:core, source.ranges.cores) + "\n" + (
-      declaration_text(:priority, source.ranges.priorities) + "\n"
-        + rows_text(source.entries.values())
+spec fn text_of(table: Table) -> [u8] {
+  declaration_text(:line, table.ranges.lines) + "\n" + (
+    declaration_text(:core, table.ranges.cores) + "\n" + (
+      declaration_text(:priority, table.ranges.priorities) + "\n"
+        + rows_text(table.entries.values())
     )
   )
 }
@@ -110,19 +110,19 @@ proof fn rows_split(entries: [Entry]) {
   }
 }
 
-proof fn list_reads_back(source: Table) {
-  claim is_list_of(text_of(source), source)
+proof fn list_reads_back(table: Table) {
+  claim is_list_of(text_of(table), table)
 
-  declaration_reads_back(:line, source.ranges.lines)
-  declaration_reads_back(:core, source.ranges.cores)
-  declaration_reads_back(:priority, source.ranges.priorities)
-  lines = declaration_text(:line, source.ranges.lines)
-  cores = declaration_text(:core, source.ranges.cores)
-  priorities = declaration_text(:priority, source.ranges.priorities)
-  entries = source.entries.values()
+  declaration_reads_back(:line, table.ranges.lines)
+  declaration_reads_back(:core, table.ranges.cores)
+  declaration_reads_back(:priority, table.ranges.priorities)
+  lines = declaration_text(:line, table.ranges.lines)
+  cores = declaration_text(:core, table.ranges.cores)
+  priorities = declaration_text(:priority, table.ranges.priorities)
+  entries = table.entries.values()
   rows_split(entries)
   row_splits_off(lines, cores + "\n" + (priorities + "\n" + rows_text(entries)))
-  prove text_of(source).line_list()
+  prove text_of(table).line_list()
     == [lines, cores, priorities] + entries.map(entry => row_text(entry))
   prove every entry in entries { meaning(row_text(entry)) == some(:route(entry.route)) } by {
     row_reads_back(entry)

@@ -195,20 +195,20 @@ proof fn count_is_right(rows: [Str], draft: Draft, ranges: Ranges, defaulted: [B
 }
 
 // The table has the block's routes for the lines below `end`.
-spec fn has_block(source: Table, block: Block, end: Int) -> Bool {
+spec fn has_block(table: Table, block: Block, end: Int) -> Bool {
   every line: u32 {
-    if block.lines.low <= line < end { has_route(source, block.row, block.settings.route(line)) }
+    if block.lines.low <= line < end { has_route(table, block.row, block.settings.route(line)) }
   }
 }
 
 // The table has just these blocks' routes, and keeps their order.
-spec fn is_expansion(blocks: [Block], source: Table) -> Bool {
-  (every block in blocks { has_block(source, block, block.lines.high + 1) })
-    and (every _, entry in source.entries {
+spec fn is_expansion(blocks: [Block], table: Table) -> Bool {
+  (every block in blocks { has_block(table, block, block.lines.high + 1) })
+    and (every _, entry in table.entries {
       any block in blocks { block.gives(entry) }
     })
     and every last: Int {
-      if are_in_order(last, blocks) { is_sorted_with(last, source.entries.values()) }
+      if are_in_order(last, blocks) { is_sorted_with(last, table.entries.values()) }
     }
 }
 
@@ -239,33 +239,31 @@ spec fn is_sorted_with(last: Int, entries: [Entry]) -> Bool {
   }
 }
 
-proof fn table_is_right(rows: [Str], draft: Draft, defaulted: [Block], source: Table) {
+proof fn table_is_right(rows: [Str], draft: Draft, defaulted: [Block], table: Table) {
   require draft.is_reading_of(rows, rows.size),
     draft.problems.is_empty(),
-    draft.has_ranges(source.ranges)
+    draft.has_ranges(table.ranges)
   require every block in draft.blocks { draft.avoids_reserved(block) }
-  require draft.reserves_within(source.ranges.lines), draft.defaults_within(source.ranges)
-  require draft.leaves(source.ranges.lines, defaulted),
-    is_expansion(draft.blocks + defaulted, source)
-  claim is_table_of(rows, source)
+  require draft.reserves_within(table.ranges.lines), draft.defaults_within(table.ranges)
+  require draft.leaves(table.ranges.lines, defaulted), is_expansion(draft.blocks + defaulted, table)
+  claim is_table_of(rows, table)
 
   prove every line: u32 { is_left(rows, line) == overlaps.is_free(draft.taken(), line) } by {
     left_is_free(rows, draft, line)
   }
 
-  prove every block in draft.blocks { has_block(source, block, block.lines.high + 1) }
+  prove every block in draft.blocks { has_block(table, block, block.lines.high + 1) }
 
-  prove every row in 1..=rows.size { is_in_table(rows, row, source) } by {
+  prove every row in 1..=rows.size { is_in_table(rows, row, table) } by {
     prove draft.has_read(rows, row)
     cases statement_in(rows, row) else :blank
   }
 }
 
-proof fn order_is_right(rows: [Str], draft: Draft, defaulted: [Block], source: Table) {
+proof fn order_is_right(rows: [Str], draft: Draft, defaulted: [Block], table: Table) {
   require draft.is_reading_of(rows, rows.size), draft.problems.is_empty()
-  require draft.leaves(source.ranges.lines, defaulted),
-    is_expansion(draft.blocks + defaulted, source)
-  claim is_in_order(rows, source.entries.values())
+  require draft.leaves(table.ranges.lines, defaulted), is_expansion(draft.blocks + defaulted, table)
+  claim is_in_order(rows, table.entries.values())
 
   last = draft.default?.row else 0
   prove every block in draft.blocks { block.row != last and not is_default(rows, block.row) }

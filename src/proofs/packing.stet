@@ -109,22 +109,16 @@ proof fn routes_read_back(blob: [u8], widths: Widths, routes: [Route]) {
   }
 }
 
-proof fn table_reads_back(
-  source: Table,
-  blob: [u8],
-  header: [u8],
-  widths: Widths,
-  routes: [Route],
-) {
-  require header.size == 15, format.has_header_of(source, header), widths.are_in(header)
-  require routes == source.entries.values().map(entry => entry.route), blob.starts_with(header)
+proof fn table_reads_back(table: Table, blob: [u8], header: [u8], widths: Widths, routes: [Route]) {
+  require header.size == 15, format.has_header_of(table, header), widths.are_in(header)
+  require routes == table.entries.values().map(entry => entry.route), blob.starts_with(header)
 
   spec written = bits_in(header) + table_bits(widths, routes)
   spec padding = 8 * blob.size - written.size
 
   require 0 <= padding < 8, bits_in(blob) == written + bits_of(0, padding)
 
-  claim format.is_blob_of(source, blob)
+  claim format.is_blob_of(table, blob)
 
   routes_read_back(blob, widths, routes)
   field_reads_back(blob, written.size, 0, padding)

@@ -16,18 +16,18 @@ test "--list prints the declarations and the routes in decimal" with scenarios {
 }
 
 test "the list of any table packs to the same blob" (drawn: AnyTable) with scenarios {
-  source = drawn.build()
+  table = drawn.build()
   var text = ""
-  for one in source.routes() { text.add("{one.spelled()}\n") }
+  for one in table.routes() { text.add("{one.spelled()}\n") }
   for field in Field.all {
-    text.add("{field.plural} 0-0x{source.ranges.range(field).high.hex(1)}\n")
+    text.add("{field.plural} 0-0x{table.ranges.range(field).high.hex(1)}\n")
   }
 
   with_table(text, () => {
     write_file("listed.irq", run_command("board.irq --list --out board.bin").stdout)
     expect run_command("listed.irq --out listed.bin").exit_code == 0
-    expect read_file_bytes("board.bin") == packing.pack(source)
-    expect read_file_bytes("listed.bin") == packing.pack(source)
+    expect read_file_bytes("board.bin") == packing.pack(table)
+    expect read_file_bytes("listed.bin") == packing.pack(table)
   })
 }
 
