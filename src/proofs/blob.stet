@@ -1,11 +1,11 @@
 // Which lines the firmware finds in a blob. For every blob that main.stet checks or saves, it
 // claims what these lemmas require of how that was made. `given` are the routes of --route.
 import cursor/low_bits { number_at }
-import ./format { has_route_at, is_blob_of, route_start }
-import ./overriding { is_overridden }
-import ./routes { Route }
-import ./routing { Table }
-import ./written { avoid_reserved, is_default, is_table_of, reserves }
+import ../format { has_route_at, is_blob_of, route_start }
+import ../overriding { is_overridden }
+import ../routes { Route }
+import ../routing { Table }
+import ../written { avoid_reserved, is_default, is_table_of, reserves }
 
 // The line of the route at this position.
 spec fn line_at(blob: [u8], index: Int) -> Int? {
