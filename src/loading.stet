@@ -125,39 +125,25 @@ pub fn load(text: Str) -> Loaded fails Rejected {
 
   rows = text.lines()
   draft = read_rows(rows)
-  ranges = draft.ranges() else {
-    undeclared = Field.all.filter(field => not draft.declarations.has(field))
-    fail rejection(draft.problems + undeclared.map(field => Problem.undeclared(field)))
-  }
 
-  prove draft.has_ranges(ranges)
+  // This comes first because the draft's blocks are moved below, and a proof can't name them after.
+  proof draft_stands_for_text(rows, draft)
+
+  ranges = draft.ranges() else fail rejection(draft.problems + draft.undeclared())
   problems = draft.problems
     + draft.block_problems(ranges)
     + draft.reservation_problems(ranges)
     + draft.default_problems(ranges)
-  prove every problem in problems { has_problem(rows, problem) } by {
-    if draft.has_fault(ranges, problem) { fault_is_real(rows, draft, ranges, problem) }
-  }
-
   if not problems.is_empty() { fail rejection(problems) }
 
   // Up to the limit's test, no step may take longer for a wider range.
   defaulted = draft.default_blocks(ranges.lines)
-  bulk_count = draft.span_routes + defaulted.sum(block => block.lines.size())
-  proof count_is_right(rows, draft, ranges, defaulted)
-  if bulk_count > max_bulk_routes { fail rejection([:too_many_routes]) }
-  proof default_fits(draft, ranges, defaulted)
-  spec read = draft
-  spec gaps = defaulted
-  table = expand(draft.blocks + defaulted, ranges)
-  proof table_is_right(rows, read, gaps, table)
-  proof order_is_right(rows, read, gaps, table)
-  prove every at, row_text in rows { has_clear_bases(row_text) } by {
-    prove is_in_table(rows, at + 1, table)
-    bases_are_clear(row_text)
-  }
+  if draft.bulk_count(defaulted) > max_bulk_routes { fail rejection([:too_many_routes]) }
+  Loaded { table: expand(draft.blocks + defaulted, ranges), reservations: draft.reservations }
+}
 
-  Loaded { table, reservations: draft.reservations }
+fn Draft.undeclared(self) -> List<Problem> {
+  Field.all.filter(field => not @declarations.has(field)).map(field => Problem.undeclared(field))
 }
 
 // Each bad block has one problem, which is the first that applies.
@@ -218,6 +204,10 @@ fn Draft.default_blocks(self, declared: Range) -> List<Block> {
   Default { row, settings } = @default else return []
   taken = @blocks.map(block => block.lines) + @reservations.map(reservation => reservation.lines)
   overlaps.gaps(declared, taken).map(lines => Block { row, lines, settings })
+}
+
+fn Draft.bulk_count(self, defaulted: [Block]) -> Int {
+  @span_routes + defaulted.sum(block => block.lines.size())
 }
 
 fn Block.entry_for(self, line: u32) -> Entry {

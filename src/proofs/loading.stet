@@ -1,4 +1,7 @@
-// What's known of a draft partway through reading a text.
+// Why `load` keeps its claims. In order, this says what's known of a draft as a text is read, why
+// the problems that are found in it are real, which lines the default gets and how many those are,
+// and why the expanded blocks are the text's table, in the right order. The last lemma,
+// `draft_stands_for_text`, gathers all that for `load`.
 part of loading
 
 // The draft has what the first `count` rows say, and nothing that isn't in the text.
@@ -273,4 +276,55 @@ proof fn order_is_right(rows: [Str], draft: Draft, defaulted: [Block], table: Ta
 proof fn bases_are_clear(text: [u8]) {
   require meaning(text) is not none
   claim has_clear_bases(text)
+}
+
+// None of the checks in `load` found a problem.
+spec fn Draft.is_good(self, ranges: Ranges) -> Bool {
+  @problems.is_empty()
+    and @has_ranges(ranges)
+    and fit_together(@blocks, ranges)
+    and (every block in @blocks { @avoids_reserved(block) })
+    and @reserves_within(ranges.lines)
+    and @defaults_within(ranges)
+}
+
+// What each step of `load` finds out from the draft is true of the text.
+proof fn draft_stands_for_text(rows: [Str], draft: Draft) {
+  require draft.is_reading_of(rows, rows.size)
+  claim every ranges: Ranges, problem: Problem {
+    if draft.has_ranges(ranges) and draft.has_fault(ranges, problem) { has_problem(rows, problem) }
+  } by {
+    fault_is_real(rows, draft, ranges, problem)
+  }
+
+  claim every ranges: Ranges, defaulted: [Block] {
+    if draft.is_good(ranges) and draft.leaves(ranges.lines, defaulted) {
+      draft.span_routes + defaulted.sum(block => block.lines.size())
+          == bulk_routes(rows, ranges.lines)
+        and fit_together(draft.blocks + defaulted, ranges)
+    }
+  } by {
+    count_is_right(rows, draft, ranges, defaulted)
+    default_fits(draft, ranges, defaulted)
+  }
+
+  claim every defaulted: [Block], table: Table {
+    if draft.is_good(table.ranges)
+        and draft.leaves(table.ranges.lines, defaulted)
+        and is_expansion(draft.blocks + defaulted, table) {
+      is_table_of(rows, table) and is_in_order(rows, table.entries.values())
+    }
+  } by {
+    table_is_right(rows, draft, defaulted, table)
+    order_is_right(rows, draft, defaulted, table)
+  }
+
+  claim if draft.problems.is_empty() {
+    every text in rows { has_clear_bases(text) }
+  } by {
+    prove every at, text in rows { has_clear_bases(text) } by {
+      prove draft.has_read(rows, at + 1)
+      bases_are_clear(text)
+    }
+  }
 }
