@@ -81,12 +81,6 @@ pub spec fn is_full_report(table: Table, answers: [Route?], mismatches: [Mismatc
 // An answer of none stands for a route that wasn't valid.
 pub fn compare(table: Table, answers: [Route?]) -> List<Mismatch> {
   claim result.is_empty() == is_exact(table, answers)
-
-  // An entry that didn't come back exactly once is named.
-  claim every _, entry in table.entries {
-    if times_decoded(answers, entry.route) != 1 { names(result, entry) }
-  }
-
   claim is_full_report(table, answers, result)
 
   var mismatches = List<Mismatch>(), seen = Set<u32>()

@@ -24,7 +24,10 @@ pub type Problem =
   | listed_twice(row: Int, line: u32, first_row: Int)
   | too_many_routes
 
+// The row that's to blame.
 pub fn Problem.row(self) -> Int? {
+  claim (result is none) == (self is :undeclared(_) | :too_many_routes)
+
   match self {
     :unreadable(row, _) | :refused(row, _) => row
     :declared_twice(row, _, _) | :second_default(row, _) | :listed_twice(row, _, _) => row

@@ -19,11 +19,7 @@ pub spec fn names_origin(message: [u8], origin: Origin) -> Bool {
 }
 
 pub fn describe_problem(problem: Problem) -> Text {
-  claim if problem is :unreadable(row, _) | :refused(row, _) | :declared_twice(row, _, _) {
-    names_row(result, row)
-  }
-
-  claim if problem is :second_default(row, _) | :listed_twice(row, _, _) { names_row(result, row) }
+  claim if problem.row() is some(row) { names_row(result, row) }
 
   match problem {
     :unreadable(row, mistake) => "row {row}: {describe_mistake(mistake)}"

@@ -145,6 +145,8 @@ pub fn parse_route(value: Str) -> Route fails Mistake {
   if value.has('#') or value.has('\r') or value.has('\n') { fail Mistake.not_one_route }
   [first, core, priority, trigger] = value.words().list() else fail Mistake.not_one_route
   line = parse_number(first) else {
+    // This only asks whether a span was meant. parse_range would fail with a span's own mistakes,
+    // and so ask for 0x at both ends of one that a --route can't have anyway.
     if first == "default" or parse_ends(first) is not none { fail Mistake.not_one_route }
     fail Mistake.bad_number(:line, first)
   }
