@@ -11,8 +11,12 @@ A blob is a header of 15 bytes, and then its routes.
 
 Each width is the fewest bits that hold the top of the declared range. So `cores 0-3` gives 2, and `cores 0-0` gives 0.
 
-The routes are one stream of bits with no gaps, in the order of the table's rows. The stream fills each byte from its
-lowest bit, and each field has its lowest bit first. Zeros fill the last byte, and nothing follows it.
+The routes of the table's single rows and spans come first, in written order, with each span ascending. The default's
+routes follow, ascending. A `--route` takes the place of its line's route, or if there's none, goes at the end, in the
+order given.
+
+The routes are one stream of bits with no gaps. The stream fills each byte from its lowest bit, and each field has its
+lowest bit first. Zeros fill the last byte, and nothing follows it.
 
 A route is its line, its core, its priority and then two bits for its trigger:
 
