@@ -89,6 +89,8 @@ pub fn apply(take loaded: Loaded, routes: [Route]) -> Table fails Unusable {
 
   for index, route in routes {
     invariant is_overridden(table, routes[..index], overridden)
+
+    // So it only succeeds if every route is usable.
     invariant every done in routes[..index] { is_usable(table.ranges, reservations, done) }
 
     lines = Range.single(route.line)

@@ -91,13 +91,6 @@ spec fn Draft.has_fault(self, ranges: Ranges, problem: Problem) -> Bool {
   }
 }
 
-proof fn fault_is_real(rows: [Str], draft: Draft, ranges: Ranges, problem: Problem) {
-  require draft.is_reading_of(rows, rows.size),
-    draft.has_ranges(ranges),
-    draft.has_fault(ranges, problem)
-  claim has_problem(rows, problem)
-}
-
 spec fn Draft.avoids_reserved(self, block: Block) -> Bool {
   every reservation in @reservations { overlaps.are_apart(block.lines, reservation.lines) }
 }
@@ -293,8 +286,6 @@ proof fn draft_stands_for_text(rows: [Str], draft: Draft) {
   require draft.is_reading_of(rows, rows.size)
   claim every ranges: Ranges, problem: Problem {
     if draft.has_ranges(ranges) and draft.has_fault(ranges, problem) { has_problem(rows, problem) }
-  } by {
-    fault_is_real(rows, draft, ranges, problem)
   }
 
   claim every ranges: Ranges, defaulted: [Block] {
@@ -322,9 +313,6 @@ proof fn draft_stands_for_text(rows: [Str], draft: Draft) {
   claim if draft.problems.is_empty() {
     every text in rows { has_clear_bases(text) }
   } by {
-    prove every at, text in rows { has_clear_bases(text) } by {
-      prove draft.has_read(rows, at + 1)
-      bases_are_clear(text)
-    }
+    prove every at, text in rows { has_clear_bases(text) } by { bases_are_clear(text) }
   }
 }
