@@ -14,8 +14,9 @@ pub type Destination {
   pub readonly is_standard_error: Bool,
 }
 
-// The path was tested, and the blob won't replace the table, join the list or be changed on its
-// way.
+// These three are for `run`'s claims, and say what `check` has found out so far in a run. A
+// suitable
+// --out won't replace the table, share the list's stream or change the blob.
 pub spec fn was_found_suitable(out: Path, table_file: Path, is_listing: Bool) -> Bool {
   io.is_same_file(out, table_file) returned false
     and (not is_listing or is_standard_output(out) returned false)
@@ -30,6 +31,7 @@ pub spec fn was_found_apart_from_standard_error(out: Path) -> Bool {
   io.is_same_file(out, standard_error()) returned false
 }
 
+// This comes before the table is read.
 pub fn check(out: Path?, table_file: Path, is_listing: Bool) -> Destination {
   path = out else return Destination { path: none, is_standard_error: false }
   if io.is_same_file(path, table_file) { fail Unsuitable.is_the_table }
